@@ -1,0 +1,22 @@
+# Notes
+
+## Open questions about the spec
+- **Which way does each strand run?** The spec gives routes but no positions. Here the log moves
+  forward, every anchor stands ahead of it unless it's marked `behind`, and a rope turns right back
+  at each wheel. That settles every direction, the order of the blocks and the way the horse walks.
+- **"Gives no safe working load"** could be something that the sheet says, or something that it
+  leaves out. It does both: it says so, and it shows no force in any unit but the horse's pull.
+- **What if a rig balances in more than one way,** as when two chains share one load? Ideal ropes
+  don't say how they'd share it, so the rig is refused rather than guessed at.
+
+## Rules that must always hold
+1. The pulls on every moving block cancel exactly, and every rope is taut.
+2. Every tension and load is an exact fraction of the horse's pull, and an anchor's load counts
+   every strand on it.
+3. The horse's walk is the one that the ropes really call for: no rope has to stretch or go slack.
+4. A rig that can't balance gets no sheet, and the refusal names the block. One that can balance,
+   in just one way, gets its sheet.
+5. The picture shows the rig that was solved: each rope passes its wheels in the order given, each
+   strand runs the way that it pulls, and no rope lies on another rope or on a label.
+6. Every sheet says that it assumes parallel ropes and no friction, and that it gives no safe
+   working load.
