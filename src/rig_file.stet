@@ -1,0 +1,150 @@
+// Reads the text in which a logger lists a rig. README.md describes it.
+import unicode
+import ./rig { Body, Kind, Rig, Rope, horse }
+
+// `line` is none for a mistake in the file as a whole.
+pub data Mistake { line: Int?, message: Text }
+
+const default_title = "Pulley rigging"
+
+// A rope whose stops are still names, since they may be listed further down.
+type ListedRope { line: Int, name: Text, stops: List<Text> }
+
+type Listing {
+  title: Text? = none,
+  bodies: List<Body> = [],
+  body_lines: List<Int?> = [],
+  body_by_key: Map<Text, Size> = Map(),
+  ropes: List<ListedRope> = [],
+  rope_keys: Set<Text> = Set(),
+}
+
+fn single_spaced(text: Str) -> Text { unicode.words(text).join(" ") }
+
+fn read_name(text: Str, line: Int) -> Text {
+  name = single_spaced(text)
+  if unicode.name_key(name).is_empty() { fail Mistake { line, message: "a name is missing" } }
+  if name.has('>') or name.has(':') {
+    fail Mistake { line, message: "a name can't have > or : in it, as '{name}' does" }
+  }
+
+  name
+}
+
+fn Listing.add_body(edit self, take name: Text, kind: Kind, line: Int?) {
+  key = unicode.name_key(name)
+  if @body_by_key.has(key) {
+    fail Mistake { line, message: "the name '{name}' is already taken" }
+  }
+
+  @body_by_key[key] = @bodies.size
+  @bodies.push(Body { name, kind })
+  @body_lines.push(line)
+}
+
+fn Listing.add_anchor(edit self, text: Str, line: Int) {
+  (name, after) = text.cut(':')
+  side_name = (after else "ahead").trim().lower_ascii()
+  side = rig.Side.from_name(side_name)
+    else fail Mistake { line, message: "an anchor is 'ahead' or 'behind', not '{side_name}'" }
+  @add_body(read_name(name, line), :anchor(side), line)
+}
+
+fn Listing.add_rope(edit self, text: Str, line: Int) {
+  (before, some(route)) = text.cut(':')
+    else fail Mistake { line, message: "write a rope as 'rope NAME: TIED END > WHEEL > PULL'" }
+  name = read_name(before, line)
+  key = unicode.name_key(name)
+  if @rope_keys.has(key) {
+    fail Mistake { line, message: "there's already a rope '{name}'" }
+  }
+
+  var stops = List<Text>()
+  for stop in route.split('>') { stops.push(read_name(stop, line)) }
+  if stops.size < 2 {
+    fail Mistake { line, message: "rope '{name}' needs two ends" }
+  }
+
+  @rope_keys.add(key)
+  @ropes.push(ListedRope { line, name, stops })
+}
+
+fn Listing.add_line(edit self, raw: Str, line: Int) {
+  text = single_spaced(raw)
+  if text.is_empty() or text.starts_with("#") { return }
+  if text.chars.any(char => char.is_unsafe_to_print()) {
+    fail Mistake { line, message: "the line has a control character in it" }
+  }
+
+  (keyword, after) = text.cut(' ')
+  rest = after else ""
+  match keyword.lower_ascii() {
+    "title" => {
+      if @title is not none { fail Mistake { line, message: "there's already a title" } }
+      if rest.is_empty() { fail Mistake { line, message: "the title is missing" } }
+      @title = rest
+    }
+    "anchor" => @add_anchor(rest, line)
+    "block" => @add_body(read_name(rest, line), :block, line)
+    "rope" => @add_rope(rest, line)
+    else => fail Mistake {
+      line,
+      message: "a line begins with title, anchor, block or rope, not '{keyword}'",
+    }
+  }
+}
+
+fn Listing.route_of(self, rope: ListedRope) -> List<Size> {
+  line = rope.line
+  var route = List<Size>()
+  for at, stop in rope.stops {
+    body = @body_by_key.get(unicode.name_key(stop))
+      else fail Mistake { line, message: "'{stop}' isn't listed as an anchor or a block" }
+    if route.last() == body {
+      fail Mistake { line, message: "rope '{rope.name}' goes from '{stop}' straight back to it" }
+    }
+
+    if body == horse and at != rope.stops.size - 1 {
+      fail Mistake { line, message: "the horse can only be at the end of a route" }
+    }
+
+    route.push(body)
+  }
+
+  route
+}
+
+fn Listing.finish(self) -> Rig {
+  var ropes = List<Rope>(), reached = Set<Size>()
+  for listed in @ropes {
+    route = @route_of(listed)
+    if route.has(horse) and reached.has(horse) {
+      fail Mistake { line: listed.line, message: "the horse already pulls another rope" }
+    }
+
+    reached.extend(route)
+    ropes.push(Rope { name: listed.name, route })
+  }
+
+  if not reached.has(horse) {
+    fail Mistake { line: none, message: "no rope ends at the horse" }
+  }
+
+  // A rig that misses the log is left to the solver, which can often name the block at fault.
+  for index, body in @bodies {
+    if body.kind != :log and not reached.has(index) {
+      fail Mistake { line: @body_lines[index], message: "no rope reaches '{body.name}'" }
+    }
+  }
+
+  Rig { title: @title else default_title, bodies: @bodies, ropes }
+}
+
+pub fn parse(bytes: [u8]) -> Rig {
+  text = bytes.utf8() else fail Mistake { line: none, message: "the file isn't UTF-8 text" }
+  var listing = Listing {}
+  listing.add_body("log", :log, none)
+  listing.add_body("horse", :horse, none)
+  for index, line in text.trim_prefix("\u{feff}").lines() { listing.add_line(line, index + 1) }
+  listing.finish()
+}
