@@ -17,3 +17,16 @@ pub data Rig { title: Text, bodies: List<Body>, ropes: List<Rope> }
 // Every rig's bodies begin with these two.
 pub const log = 0
 pub const horse = 1
+
+pub fn Side.opposite(self) -> Side {
+  if self == :ahead { :behind } else { :ahead }
+}
+
+// The side on which every strand has to leave a body of this kind, if it has one. The log is only
+// pulled ahead, and an anchor's strands lead back toward the rig.
+pub table strand_side(kind: Kind) -> Side? {
+  :log             => :ahead
+  :anchor(:ahead)  => :behind
+  :anchor(:behind) => :ahead
+  :block or :horse => none
+}
