@@ -190,15 +190,6 @@ pub fn Balanced.load(self, body: Size) -> Fraction {
   Fraction(@total_load(body), @total_load(horse))
 }
 
-// The force on a block toward each side, as a fraction of the horse's pull.
-pub fn Balanced.force_each_way(self, block: Size) -> Fraction {
-  require @proposal.rig.bodies[block].kind == :block
-  claim result.is_ratio(@proposal.force(block, :ahead), @proposal.load(horse))
-  claim result.is_ratio(@proposal.force(block, :behind), @proposal.load(horse))
-
-  Fraction(@proposal.total_force(block, :ahead), @total_load(horse))
-}
-
 pub fn Balanced.advantage(self) -> Fraction {
   claim result.is_ratio(@proposal.force(log, :ahead), @proposal.load(horse))
 

@@ -17,7 +17,7 @@ test "gives forces as fractions of the pull, whatever the unit" {
   unit = each(1, 14)
   balanced = checked(gun_tackle, [0, 2, 3, 1], [3 * unit, unit]) else panic("it balances")
   expect "{balanced.tension(0)} {balanced.tension(1)}" == "3 1"
-  expect "{balanced.load(2)} {balanced.force_each_way(3)} {balanced.advantage()}" == "2 3 3"
+  expect "{balanced.load(2)} {balanced.advantage()}" == "2 3"
   expect balanced.horse_heading() == :ahead
 }
 

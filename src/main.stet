@@ -1,10 +1,13 @@
-// The command: reads a rig file, and says whether it's in order.
+// The command: reads a rig file, solves it, and prints the result.
 import cli
 import io
 import system
+import ./refusal
 import ./rig_file
+import ./solver
+import ./summary
 
-// Checks a rig file.
+// Works out the tensions in a rig.
 data Options {
   file: cli.FileOrDash?,  // the rig, or standard input if there's none
 }
@@ -13,7 +16,7 @@ Options is cli.Cli { file as "FILE" }
 
 fn run(options: Options) {
   rig = rig_file.parse(io.reader_or_stdin(options.file?.path()).read_all())
-  io.write_stdout("{rig.title}\n")
+  io.write_stdout(summary.summarize(solver.solve(rig)))
 }
 
 fn report_error(exit_code: u8, message: Str) -> u8 {
@@ -24,6 +27,7 @@ fn main() -> u8 {
   options = cli.read<Options>("pulley") catch e { return cli.report(e) }
   run(options) catch failure {
     return match failure {
+      refusal.Refusal(refused) => report_error(1, refused.message())
       rig_file.Mistake(mistake) => {
         place = if mistake.line is some(line) { "line {line}: " } else { "" }
         report_error(2, "{place}{mistake.message}")

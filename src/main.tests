@@ -9,13 +9,19 @@ fn with_tool(scene: fn()) {
 
 test "reads a file or standard input" with scenarios {
   with_tool(() => {
-    expect run_command("in.rig") == CommandResult { stdout: "Two to one\n" }
+    expect run_command("in.rig").stdout.starts_with("Two to one\nAdvantage 2 : 1\n")
     expect run_command(each("", "-"), input: two_to_one) == run_command("in.rig")
   })
 }
 
 test "each failure has its message and exit code" with scenarios {
   with_tool(() => {
+    expect run_command("", input: "anchor oak\nblock runner\nrope main: oak > runner > horse")
+      == CommandResult {
+        exit_code: 1,
+        stderr: "pulley: block 'runner' can't balance: it's pulled one way and nothing holds it back\n",
+      }
+
     expect run_command("", input: "\nblock")
       == CommandResult { exit_code: 2, stderr: "pulley: line 2: a name is missing\n" }
     expect run_command("", input: "")

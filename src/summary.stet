@@ -1,0 +1,31 @@
+// A solved rig as plain text.
+import ./balance { Balanced }
+import ./wording
+
+fn section(heading: Str, lines: [Text]) -> Text {
+  if lines.is_empty() { return "" }
+  "\n{heading}\n  {lines.join("\n  ")}\n"
+}
+
+pub fn summarize(balanced: Balanced) -> Text {
+  claim result.contains("This sheet assumes parallel ropes and no friction.")
+  claim result.contains("It gives no safe working load.")
+
+  rig = balanced.proposal.rig
+  var ropes = List<Text>(), anchors = List<Text>()
+  for index, rope in rig.ropes {
+    ropes.push("{rope.name}: {wording.force(balanced.tension(index))}")
+  }
+
+  for index, body in rig.bodies {
+    if body.kind is :anchor(_) {
+      anchors.push("{body.name}: {wording.force(balanced.load(index))}")
+    }
+  }
+
+  "{rig.title}\n{wording.advantage(balanced)}\n{wording.walk(balanced)}\n"
+    + section("Tension in each rope", ropes)
+    + section("Load on each anchor", anchors)
+    + section("Balance at each moving block", wording.block_balances(balanced))
+    + "\n{wording.unit_key}\n{wording.assumptions} {wording.no_safe_load}\n"
+}

@@ -1,0 +1,38 @@
+import ./samples { rig_of }
+import ./solver
+
+test "lists the blocks from the log forward, with the pulls on each" {
+  expect summarize(solver.solve(rig_of("b oak a, log a, oak a b horse"))) == """
+    Pulley rigging
+    Advantage 4 : 1
+    For each meter the log moves, the horse walks 4 m the opposite way.
+
+    Tension in each rope
+      r1: 2 P
+      r2: 4 P
+      r3: 1 P
+
+    Load on each anchor
+      oak: 5 P
+
+    Balance at each moving block
+      a: 4 P (r2) behind = 2 P (r1) + 2 × 1 P (r3) ahead
+      b: 2 × 1 P (r3) behind = 2 P (r1) ahead
+
+    P is the horse's pull.
+    This sheet assumes parallel ropes and no friction. It gives no safe working load.
+
+    """
+}
+
+test "leaves out the sections that are empty" {
+  text = summarize(solver.solve(rig_of("log horse")))
+  expect not text.contains("anchor") and not text.contains("block")
+}
+
+test "a fractional advantage is a ratio of whole numbers" {
+  text = summarize(solver.solve(rig_of("log a stump, a horse")))
+  expect text.contains(
+    "Advantage 1 : 2\nFor each meter the log moves, the horse walks 1/2 m the same"
+  )
+}

@@ -1,0 +1,52 @@
+// The sentences that both the sheet and the text summary use.
+import ./balance { Balanced }
+import ./fraction { Fraction }
+import ./rig { Side }
+
+pub const assumptions = "This sheet assumes parallel ropes and no friction."
+pub const no_safe_load = "It gives no safe working load."
+pub const unit_key = "P is the horse's pull."
+
+pub fn force(multiple: Fraction) -> Text { "{multiple} P" }
+
+pub fn advantage(balanced: Balanced) -> Text {
+  ratio = balanced.advantage()
+  "Advantage {ratio.numerator} : {ratio.denominator}"
+}
+
+pub fn walk(balanced: Balanced) -> Text {
+  way = match balanced.horse_heading() {
+    :ahead => "the same way"
+    :behind => "the opposite way"
+  }
+
+  "For each meter the log moves, the horse walks {balanced.advantage()} m {way}."
+}
+
+fn pulls_toward(balanced: Balanced, block: Size, side: Side) -> Text {
+  var terms = List<Text>()
+  for index, rope in balanced.proposal.rig.ropes {
+    count = balanced.proposal.count_strands(rope.route, block, side)
+    if count == 0 { continue }
+    times = if count == 1 { "" } else { "{count} × " }
+    terms.push("{times}{force(balanced.tension(index))} ({rope.name})")
+  }
+
+  terms.join(" + ")
+}
+
+// Returns a line for each moving block, from the log forward, that shows how its pulls cancel.
+pub fn block_balances(balanced: Balanced) -> List<Text> {
+  bodies = balanced.proposal.rig.bodies
+  var blocks = List<Size>()
+  for index, body in bodies {
+    if body.kind == :block { blocks.push(index) }
+  }
+
+  blocks.sort_by(block => balanced.proposal.places[block])
+  blocks.map(block => {
+    behind = pulls_toward(balanced, block, :behind)
+    ahead = pulls_toward(balanced, block, :ahead)
+    "{bodies[block].name}: {behind} behind = {ahead} ahead"
+  })
+}
