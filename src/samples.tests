@@ -1,4 +1,5 @@
 // Rigs for the tests of every module.
+import random
 import ./rig { Rig }
 import ./rig_file
 
@@ -32,4 +33,35 @@ pub fn doubling_routes(count: Int) -> Text {
   var routes = "log b1"
   for n in 1..count { routes.add(", oak b{n} b{n + 1}") }
   "{routes}, oak b{count} horse"
+}
+
+// Makes up routes among some of `block_count` blocks. Most of the ropes zigzag along a line of
+// bodies, as real ones do, so that a fair share of the rigs balance.
+pub fn random_routes(edit rng: random.Rng, block_count: Size) -> Text {
+  var line: List<Text> = ["stump", "log", "log"]
+  for n in 0..block_count { line.push("b{n}") }
+  line.append(["oak", "oak", "elm"])
+  last_block = line.size - 4
+
+  var routes = List<Text>()
+  rope_count = if rng.below(3) == 0 { 1 + rng.below(block_count + 2) } else { block_count + 1 }
+  for rope in 0..rope_count {
+    var at = rng.below(line.size)
+    var route: List<Text> = [line[at]]
+    var is_forward = at < 3 or (at <= last_block and rng.below(2) == 0)
+    for _ in 0..rng.below(4) + if rope == 0 { 0 } else { 1 } {
+      low = if is_forward { max(at + 1, 3) } else { 0 }
+      high = if is_forward { line.size } else { min(at, last_block + 1) }
+      at = if rng.below(25) == 0 { rng.below(line.size) } else { low + rng.below(high - low) }
+      is_forward = at < 3 or (at <= last_block and not is_forward)
+      route.push(line[at])
+    }
+
+    route.dedup()
+    if rope == 0 { route.push("horse") }
+    if route.size > 1 { routes.push(route.join(" ")) }
+  }
+
+  rng.shuffle(edit routes)
+  routes.join(", ")
 }
