@@ -1,5 +1,7 @@
 // What it means for a rig to balance. The solver only proposes an answer. Every number on a sheet
 // comes from a Balanced, which nothing but the check in this module can make.
+part walk
+
 import big { Integer }
 import ./fraction { Fraction }
 import ./rig { Kind, Rig, Side, horse, log, strand_side }
@@ -81,6 +83,7 @@ fn has_every_part(proposal: Proposal) -> Bool {
   bodies.size > horse
     and bodies[log].kind == :log
     and bodies[horse].kind == :horse
+    and bodies[horse + 1..].all(body => body.kind is :block | :anchor(_))
     and proposal.places.size == bodies.size
     and proposal.tensions.size == proposal.rig.ropes.size
     and proposal.rig.ropes.all(rope => rope.route.all(stop => stop < bodies.size))

@@ -20,7 +20,7 @@ pub fn walk(balanced: Balanced) -> Text {
     :behind => "the opposite way"
   }
 
-  "For each meter the log moves, the horse walks {balanced.advantage()} m {way}."
+  "For each meter the log moves, the horse walks {balanced.walk_per_meter()} m {way}."
 }
 
 fn pulls_toward(balanced: Balanced, block: Size, side: Side) -> Text {
