@@ -1,7 +1,9 @@
 // Rigs for the tests of every module.
 import random
+import ./balance { Balanced }
 import ./rig { Rig }
 import ./rig_file
+import ./solver
 
 // Makes a rig from routes such as "log a, oak a horse". The ropes are r1, r2 and so on. Oak and elm
 // are anchors ahead, stump is an anchor behind, and any other new name is a block.
@@ -64,4 +66,19 @@ pub fn random_routes(edit rng: random.Rng, block_count: Size) -> Text {
 
   rng.shuffle(edit routes)
   routes.join(", ")
+}
+
+pub fn solved(routes: Str) -> Balanced {
+  solver.solve(rig_of(routes)) catch refusal { panic("{routes}: {refusal.message()}") }
+}
+
+// Returns a rig that balances, with up to five blocks.
+pub fn random_balanced(seed: u64) -> Balanced {
+  var rng = random.new(seed)
+  block_count = rng.below(6)
+  loop {
+    rig = rig_of(random_routes(edit rng, block_count))
+    if rig.bodies.count(body => body.kind == :block) < block_count { continue }
+    return solver.solve(rig) catch _ { continue }
+  }
 }
