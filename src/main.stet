@@ -1,22 +1,40 @@
-// The command: reads a rig file, solves it, and prints the result.
+// The command: reads a rig file, solves it, and prints or saves its sheet.
 import cli
 import io
 import system
+import ./arrange
 import ./refusal
 import ./rig_file
+import ./sheet
 import ./solver
 import ./summary
 
-// Works out the tensions in a rig.
+// Draws a rope and pulley system as an SVG sheet, with its tensions, loads and advantage.
 data Options {
   file: cli.FileOrDash?,  // the rig, or standard input if there's none
+  out: cli.File?,         // save the result here in place of printing it
+  text: Bool,             // give the numbers as plain text, with no picture
 }
 
-Options is cli.Cli { file as "FILE" }
+Options is cli.Cli { file as "FILE", out as "-o --out" }
+
+type OutputIsInput {}
 
 fn run(options: Options) {
-  rig = rig_file.parse(io.reader_or_stdin(options.file?.path()).read_all())
-  io.write_stdout(summary.summarize(solver.solve(rig)))
+  input = options.file?.path()
+  output = options.out?.path()
+  if input is some(from) and output is some(to) and io.is_same_file(from, to) {
+    fail OutputIsInput {}
+  }
+
+  balanced = solver.solve(rig_file.parse(io.reader_or_stdin(input).read_all()))
+  result = if options.text {
+    summary.summarize(balanced)
+  } else {
+    sheet.draw_sheet(balanced, arrange.arrange(balanced.proposal))
+  }
+
+  io.save_or_print(output, add => add(result))
 }
 
 fn report_error(exit_code: u8, message: Str) -> u8 {
@@ -32,6 +50,7 @@ fn main() -> u8 {
         place = if mistake.line is some(line) { "line {line}: " } else { "" }
         report_error(2, "{place}{mistake.message}")
       }
+      OutputIsInput(_) => report_error(2, "--out names the rig file itself")
       io.Error(error) => report_error(3, "{error}")
     }
   }

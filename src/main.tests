@@ -1,5 +1,5 @@
 // These tests run the real main on a simulated machine.
-import server/scenarios { CommandResult, run_command }
+import server/scenarios { CommandResult, read_file, run_command }
 
 const two_to_one = "title Two to one\nanchor oak\nrope main: oak > log > horse\n"
 
@@ -7,10 +7,33 @@ fn with_tool(scene: fn()) {
   scenarios.run(main, autostart: false, files: [("in.rig", two_to_one)], scene)
 }
 
-test "reads a file or standard input" with scenarios {
+test "draws the rig in a file or on standard input" with scenarios {
   with_tool(() => {
-    expect run_command("in.rig").stdout.starts_with("Two to one\nAdvantage 2 : 1\n")
-    expect run_command(each("", "-"), input: two_to_one) == run_command("in.rig")
+    drawn = run_command("in.rig")
+    expect drawn.exit_code == 0 and drawn.stdout.starts_with("<svg ")
+    expect run_command(each("", "-"), input: two_to_one) == drawn
+  })
+}
+
+test "--text gives the numbers alone" with scenarios {
+  with_tool(() => {
+    expect run_command("in.rig --text").stdout.starts_with("Two to one\nAdvantage 2 : 1\n")
+  })
+}
+
+test "--out saves the sheet, and a refusal leaves the old one alone" with scenarios {
+  with_tool(() => {
+    expect run_command("in.rig -o out.svg") == CommandResult {}
+    expect run_command("-o out.svg", input: "block a\nrope main: a > horse").exit_code == 1
+    expect read_file("out.svg") == run_command("in.rig").stdout
+  })
+}
+
+test "--out can't overwrite the rig" with scenarios {
+  with_tool(() => {
+    expect run_command("in.rig -o ./in.rig")
+      == CommandResult { exit_code: 2, stderr: "pulley: --out names the rig file itself\n" }
+    expect read_file("in.rig") == two_to_one
   })
 }
 

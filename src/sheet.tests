@@ -1,0 +1,134 @@
+// These tests read the finished SVG back, and judge what it shows.
+import ./arrange { arrange }
+import ./samples { random_balanced, solved }
+
+data Area { left: Int, top: Int, right: Int, bottom: Int }
+data Level { y: Int, from_x: Int, to_x: Int }  // A strand, in the order that its rope runs.
+data Label { area: Area, text: Text }
+
+fn Area.meets(self, other: Area) -> Bool {
+  @left < other.right and other.left < @right and @top < other.bottom and other.top < @bottom
+}
+
+fn Level.area(self) -> Area {
+  Area { left: min(@from_x, @to_x), top: @y - 2, right: max(@from_x, @to_x), bottom: @y + 2 }
+}
+
+fn between(text: Str, before: Str, after: Str) -> Str {
+  (text.cut_text(before).1 else panic("no {before} in {text}")).cut_text(after).0
+}
+
+fn number(text: Str) -> Int { text.to_int() else panic("{text} isn't a number") }
+
+fn attribute(element: Str, name: Str) -> Int { number(between(element, " {name}=\"", "\"")) }
+
+// Returns the source that follows each use of a class.
+fn of_class(svg: Str, class: Str) -> List<Str> {
+  copy svg.split_text("class=\"{class}\"").list()[1..]
+}
+
+fn rect_area(element: Str) -> Area {
+  (left, top) = (attribute(element, "x"), attribute(element, "y"))
+  Area {
+    left,
+    top,
+    right: left + attribute(element, "width"),
+    bottom: top + attribute(element, "height"),
+  }
+}
+
+fn wheel_area(element: Str) -> Area {
+  (x, y, r) = (attribute(element, "cx"), attribute(element, "cy"), attribute(element, "r"))
+  Area { left: x - r, top: y - r, right: x + r, bottom: y + r }
+}
+
+fn labels(svg: Str, class: Str) -> List<Label> {
+  of_class(svg, class).map(element => Label {
+    area: rect_area(element),
+    text: between(between(element, "<text", "</text>"), ">", "<"),
+  })
+}
+
+// Follows a rope's path, and expects each half turn to carry on smoothly round a wheel.
+fn follow_rope(element: Str, wheels: [Area]) -> List<Level> {
+  words = between(element, " d=\"", "\"").words().list()
+  var x = number(words[1]), y = number(words[2]), levels = List<Level>()
+  for at, word in words {
+    if word == "H" {
+      levels.push(Level { y, from_x: x, to_x: number(words[at + 1]) })
+      x = number(words[at + 1])
+    } else if word == "A" {
+      last = levels[levels.size - 1]
+      next_y = number(words[at + 7])
+      is_clockwise = (last.to_x > last.from_x) == (next_y > y)
+      expect (words[at + 5] == "1") == is_clockwise
+      expect number(words[at + 6]) == x and (next_y - y).abs() == 2 * number(words[at + 1])
+      expect wheels.any(
+        wheel => wheel.left + wheel.right == 2 * x and wheel.top + wheel.bottom == y + next_y
+      )
+      y = next_y
+    }
+  }
+
+  levels
+}
+
+fn expect_true_picture(balanced: Balanced, svg: Str) {
+  rig = balanced.proposal.rig
+  wheels = of_class(svg, "wheel").map(element => wheel_area(element))
+  bars = of_class(svg, "bar").map(element => rect_area(element))
+  strand_labels = labels(svg, "strand")
+  expect wheels.size == rig.ropes.sum(rope => rope.route.size - 2)
+  expect strand_labels.size == rig.ropes.sum(rope => rope.route.size - 1)
+
+  var strands = List<Area>()
+  for index, rope in rig.ropes {
+    levels = follow_rope(of_class(svg, "rope")[index], wheels)
+    expect levels.size == rope.route.size - 1
+    for at, level in levels {
+      (from, to) = (rope.route[at], rope.route[at + 1])
+      heading = (balanced.proposal.places[to] - balanced.proposal.places[from]).sign()
+      expect (level.to_x - level.from_x).sign() == heading
+      for (body, x) in [(from, level.from_x - heading * 25), (to, level.to_x + heading * 25)] {
+        expect bars[body].meets(Area {
+          left: x - 25,
+          top: level.y - 30,
+          right: x + 25,
+          bottom: level.y + 30,
+        })
+      }
+
+      on_strand = strand_labels.filter(label => label.area.meets(level.area()))
+      expect on_strand.map(label => label.text) == ["{rope.name}: {balanced.tension(index)} P"]
+      strands.push(level.area())
+    }
+  }
+
+  expect_apart(strands + wheels)
+  expect_apart(wheels + strand_labels.map(label => label.area))
+}
+
+fn expect_apart(areas: [Area]) {
+  for at, area in areas { expect areas[..at].filter(other => other.meets(area)) == [] }
+}
+
+fn expect_notice(svg: Str) {
+  expect svg.contains(
+    ">This sheet assumes parallel ropes and no friction. It gives no safe working load.</text>"
+  )
+}
+
+test "the picture shows the rig that was solved" (seed: u64, is_searched: Bool) {
+  balanced = random_balanced(seed)
+  grid = arrange(balanced.proposal, effort: if is_searched { 2_000_000 } else { 0 })
+  svg = draw_sheet(balanced, grid)
+  expect_true_picture(balanced, svg)
+  expect_notice(svg)
+}
+
+test "the heading gives the advantage and the horse's walk" {
+  balanced = solved("log oak a, log a horse")
+  svg = draw_sheet(balanced, arrange(balanced.proposal))
+  expect svg.contains(">Advantage 3 : 1<")
+  expect svg.contains(">For each meter the log moves, the horse walks 3 m the opposite way.<")
+}
