@@ -1,31 +1,37 @@
 // Draws the rig itself: its bodies, wheels and ropes, and their labels.
 import markup
 import ./balance { Balanced }
-import ./grid { Fitting, Grid }
+import ./figures { Figure }
+import ./grid { Fitting, Grid, Rows }
 import ./lettering { Style, paper }
-import ./rig { Kind, Side }
+import ./rig { Rig }
 import ./spacing { Extent, Spacing, space_out }
 import ./wording
 
-const row_height = 30
+const row_height = 34
 const wheel_radius = row_height        // A wheel is two rows across.
 const axle_offset = wheel_radius + 16  // This and the next are measured from a body's bar.
 const knot_offset = 14
+const knot_radius = 6
+const bar_overhang = 10
 const label_height = 22
 const label_padding = 9
 
 const iron = "#4a4f55"
-const block_color = "#f2c14e"
-const fixed_wheel_color = "#d3d8dc"
+const moving_color = "#f2c14e"
+const fixed_color = "#d3d8dc"
 const rope_colors: List<Text> = ["#1565a8", "#c2410c", "#1a7f5a", "#8e44a3", "#b0245a", "#6b6410"]
 
 // It covers 0 to `width` and 0 to `height`.
 pub data Picture { svg: Html, width: Int, height: Int }
 
-type Scene { balanced: read Balanced, grid: Grid, spacing: Spacing, top_row: Int }
-
-fn sign(side: Side) -> Int {
-  if side == :ahead { 1 } else { -1 }
+// `figures` has an item for each body.
+type Scene {
+  balanced: read Balanced,
+  grid: Grid,
+  figures: List<Figure?>,
+  spacing: Spacing,
+  top_row: Int,
 }
 
 fn rope_color(rope: Size) -> Str { rope_colors[rope % rope_colors.size] }
@@ -37,24 +43,26 @@ fn strand_label(balanced: Balanced, rope: Size) -> Text {
 // The width is even, so that a label can be centered on a whole pixel.
 fn label_width(text: Str) -> Int { Style.label.width_of(text).round_up(2) + 2 * label_padding }
 
-fn body_label(balanced: Balanced, body: Size) -> Text {
-  name = balanced.proposal.rig.bodies[body].name
-  if balanced.proposal.rig.bodies[body].kind == :block { return name }
-  "{name}: {wording.force(balanced.load(body))}"
-}
+// All the figures that face one way get the same room, so that their bars line up.
+fn extents_of(rig: Rig, grid: Grid, figures: [Figure?]) -> List<Extent> {
+  var widest = Extent { left: 0, right: 0 }
+  for figure in figures {
+    if figure is some(shown) { widest.reach_to(shown.facing, shown.width()) }
+  }
 
-fn extents_of(balanced: Balanced, grid: Grid) -> List<Extent> {
-  var extents = List.filled_by(grid.bars.size, body => {
-    half_tag = label_width(body_label(balanced, body)) / 2
-    Extent { left: half_tag, right: half_tag }
+  var extents = List.filled_by(figures.size, body => match figures[body]?.facing {
+    some(:behind) => Extent { left: widest.left, right: 0 }
+    some(:ahead) => Extent { left: 0, right: widest.right }
+    none => {
+      half_tag = label_width(rig.bodies[body].name) / 2
+      Extent { left: half_tag, right: half_tag }
+    }
   })
 
   for route in grid.fittings {
     for fitting in route {
-      edit extent = extents[fitting.body]
-      edit reach = if fitting.side == :ahead { extent.right } else { extent.left }
-      reach =
-        max(reach, if fitting.is_wheel { axle_offset + wheel_radius } else { knot_offset + 8 })
+      reach = if fitting.is_wheel { axle_offset + wheel_radius } else { knot_offset + knot_radius }
+      extents[fitting.body].reach_to(fitting.side, reach)
     }
   }
 
@@ -66,10 +74,12 @@ fn Scene.y_of(self, row: Int) -> Int { (row - @top_row) * row_height + row_heigh
 // The x of a wheel's axle, or of a knot.
 fn Scene.x_of(self, fitting: Fitting) -> Int {
   offset = if fitting.is_wheel { axle_offset } else { knot_offset }
-  @spacing.body_xs[fitting.body] + sign(fitting.side) * offset
+  @spacing.body_xs[fitting.body] + fitting.side.sign() * offset
 }
 
-fn Scene.kind_of(self, body: Size) -> Kind { @balanced.proposal.rig.bodies[body].kind }
+fn Scene.color_of(self, body: Size) -> Str {
+  if @balanced.proposal.rig.bodies[body].kind is :anchor(_) { fixed_color } else { moving_color }
+}
 
 // The rope runs level to each wheel, and makes half a turn round the side that faces the bar.
 fn Scene.rope_path(self, route: [Fitting]) -> Text {
@@ -98,15 +108,12 @@ fn Scene.draw_rope(self, rope: Size) -> Html {
     """
 }
 
-fn Scene.draw_bar(self, body: Size, fitting_rows: [Int]) -> Html {
+// `rows` covers all that's hitched to the bar.
+fn Scene.draw_bar(self, body: Size, rows: Rows) -> Html {
   x = @spacing.body_xs[body]
-  tag_y = @y_of(@grid.bars[body].tag_row)
-  top = @y_of(fitting_rows.min() else panic("a rope reaches every body"))
-  bottom = @y_of(fitting_rows.max() else panic("a rope reaches every body"))
-  color = if @kind_of(body) == :block { block_color } else { iron }
+  (top, bottom) = (@y_of(rows.top) - bar_overhang, @y_of(rows.bottom) + bar_overhang)
   """
-    <path d="M {x} {tag_y} V {top}" stroke="{iron}" stroke-dasharray="2 3"/>
-    <rect class="bar" x="{x - 5}" y="{top - 9}" width="10" height="{bottom - top + 18}" rx="5" fill="{color}" stroke="{iron}" stroke-width="1.5"/>
+    <rect class="bar" x="{x - 5}" y="{top}" width="10" height="{bottom - top}" rx="5" fill="{@color_of(body)}" stroke="{iron}" stroke-width="1.5"/>
 
     """
 }
@@ -118,14 +125,13 @@ fn Scene.draw_fitting(self, fitting: Fitting, rope: Size) -> Html {
   if not fitting.is_wheel {
     return """
       <path d="{strap}" stroke="{iron}" stroke-width="4" stroke-linecap="round"/>
-      <circle class="knot" cx="{x}" cy="{y}" r="6" fill="{rope_color(rope)}"/>
+      <circle class="knot" cx="{x}" cy="{y}" r="{knot_radius}" fill="{rope_color(rope)}"/>
 
       """
   }
 
-  color = if @kind_of(fitting.body) is :block | :log { block_color } else { fixed_wheel_color }
   """
-    <circle class="wheel" cx="{x}" cy="{y}" r="{wheel_radius - 3}" fill="{color}" stroke="{iron}" stroke-width="1.5"/>
+    <circle class="wheel" cx="{x}" cy="{y}" r="{wheel_radius - 3}" fill="{@color_of(fitting.body)}" stroke="{iron}" stroke-width="1.5"/>
     <circle cx="{x}" cy="{y}" r="{wheel_radius - 10}" fill="none" stroke="{iron}" stroke-opacity="0.3"/>
     <path d="{strap}" stroke="{iron}" stroke-width="9" stroke-linecap="round"/>
     <circle cx="{x}" cy="{y}" r="6" fill="{paper}" stroke="{iron}" stroke-width="4"/>
@@ -142,26 +148,37 @@ fn draw_label(class: Str, text: Str, x: Int, y: Int, fill: Str, edge: Str) -> Ht
     """
 }
 
-fn Scene.draw_tag(self, body: Size) -> Html {
+// Draws a body's figure, or a block's name tag with a dotted line to its bar.
+fn Scene.draw_tag(self, body: Size, bar_rows: Rows) -> Html {
   (x, y) = (@spacing.body_xs[body], @y_of(@grid.bars[body].tag_row))
-  draw_label("body", body_label(@balanced, body), x, y, block_color, iron)
+  if @figures[body] is some(figure) { return figure.draw(x, y) }
+  """
+    <path d="M {x} {y} V {@y_of(bar_rows.top)}" stroke="{iron}" stroke-dasharray="2 3"/>
+    {draw_label("block", @balanced.proposal.rig.bodies[body].name, x, y, moving_color, iron)}
+    """
 }
 
 // Later parts are drawn over earlier ones.
 fn Scene.draw(self) -> Html {
-  var fitting_rows = List.filled(@grid.bars.size, List<Int>())
+  var hitched = List.filled(@grid.bars.size, List<Int>())
   for route in @grid.fittings {
-    for fitting in route { fitting_rows[fitting.body].push(fitting.row) }
+    for fitting in route { hitched[fitting.body].push(fitting.row) }
   }
 
   var parts = List<Html>()
-  for body, rows in fitting_rows { parts.push(@draw_bar(body, rows)) }
+  for body, edit rows in hitched {
+    if @figures[body] is not none { rows.push(@grid.bars[body].tag_row) }
+    rows.sort()
+    bar_rows = Rows { top: rows[0], bottom: rows[rows.size - 1] }
+    parts.push(@draw_tag(body, bar_rows))
+    parts.push(@draw_bar(body, bar_rows))
+  }
+
   for rope in 0..@grid.fittings.size { parts.push(@draw_rope(rope)) }
   for rope, route in @grid.fittings {
     for fitting in route { parts.push(@draw_fitting(fitting, rope)) }
   }
 
-  for body in 0..@grid.bars.size { parts.push(@draw_tag(body)) }
   for index, strand in @grid.strands {
     (x, y) = (@spacing.label_xs[index], @y_of(strand.row))
     text = strand_label(@balanced, strand.rope)
@@ -173,8 +190,10 @@ fn Scene.draw(self) -> Html {
 
 pub fn draw_rig(balanced: Balanced, take grid: Grid, min_width: Int) -> Picture {
   label_widths = grid.strands.map(strand => label_width(strand_label(balanced, strand.rope)))
-  spacing = space_out(grid, extents_of(balanced, grid), label_widths, min_width)
+  figures = List.filled_by(grid.bars.size, body => Figure.of(balanced, body))
+  spacing =
+    space_out(grid, extents_of(balanced.proposal.rig, grid, figures), label_widths, min_width)
   rows = grid.rows()
-  scene = Scene { balanced, grid, spacing, top_row: rows.top }
+  scene = Scene { balanced, grid, figures, spacing, top_row: rows.top }
   Picture { svg: scene.draw(), width: scene.spacing.width, height: rows.height() * row_height }
 }

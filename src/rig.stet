@@ -22,6 +22,10 @@ pub fn Side.opposite(self) -> Side {
   if self == :ahead { :behind } else { :ahead }
 }
 
+pub fn Side.sign(self) -> Int {
+  if self == :ahead { 1 } else { -1 }
+}
+
 // The side on which every strand has to leave a body of this kind, if it has one. The log is only
 // pulled ahead, and an anchor's strands lead back toward the rig.
 pub table strand_side(kind: Kind) -> Side? {

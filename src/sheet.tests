@@ -1,5 +1,6 @@
 // These tests read the finished SVG back, and judge what it shows.
 import ./arrange { arrange }
+import ./figures { Figure }
 import ./samples { random_balanced, solved }
 
 data Area { left: Int, top: Int, right: Int, bottom: Int }
@@ -92,9 +93,9 @@ fn expect_true_picture(balanced: Balanced, svg: Str) {
       for (body, x) in [(from, level.from_x - heading * 25), (to, level.to_x + heading * 25)] {
         expect bars[body].meets(Area {
           left: x - 25,
-          top: level.y - 30,
+          top: level.y - 34,
           right: x + 25,
-          bottom: level.y + 30,
+          bottom: level.y + 34,
         })
       }
 
@@ -104,8 +105,32 @@ fn expect_true_picture(balanced: Balanced, svg: Str) {
     }
   }
 
-  expect_apart(strands + wheels)
-  expect_apart(wheels + strand_labels.map(label => label.area))
+  tags = labels(svg, "block")
+  expect tags.map(tag => tag.text)
+    == rig.bodies.filter(body => body.kind == :block).map(body => body.name)
+
+  solids = wheels + figure_areas(balanced, svg) + tags.map(tag => tag.area)
+  expect_apart(solids + strands)
+  expect_apart(solids + strand_labels.map(label => label.area))
+}
+
+// Expects the log, the horse and each anchor to be captioned with its name and its load.
+fn figure_areas(balanced: Balanced, svg: Str) -> List<Area> {
+  var areas = List<Area>()
+  for index, body in balanced.proposal.rig.bodies {
+    figure = Figure.of(balanced, index) else continue
+    element = of_class(svg, "figure")[areas.size]
+    captions = element.split_text("</text>").list()
+    expect captions[0].ends_with(">{body.name}")
+      and captions[1].ends_with(" {balanced.load(index)} P")
+
+    [x, y] =
+      between(element, "translate(", ")").words().map(word => number(word)) else panic("no place")
+    far_x = x + number(between(element, "scale(", " ")) * figure.width()
+    areas.push(Area { left: min(x, far_x), top: y - 45, right: max(x, far_x), bottom: y + 45 })
+  }
+
+  areas
 }
 
 fn expect_apart(areas: [Area]) {
@@ -131,4 +156,7 @@ test "the heading gives the advantage and the horse's walk" {
   svg = draw_sheet(balanced, arrange(balanced.proposal))
   expect svg.contains(">Advantage 3 : 1<")
   expect svg.contains(">For each meter the log moves, the horse walks 3 m the opposite way.<")
+  expect svg.contains(">← walks 3 m<")
+    and svg.contains(">moves 1 m →<")
+    and svg.contains(">load 4 P<")
 }

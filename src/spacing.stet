@@ -1,6 +1,7 @@
 // Turns a grid's columns into pixels. Two bodies only have to keep their order if they share a row,
 // so the others may stand one above another.
 import ./grid { Grid }
+import ./rig { Side }
 
 // The clear space between two bodies, and on each side of a strand's label.
 const gap = 24
@@ -16,6 +17,11 @@ data Link { body: Size, distance: Int }
 
 // The least distance from one edge of the picture to a bar, and the most bodies on the way there.
 data Reach { distance: Int, hops: Int }
+
+pub fn Extent.reach_to(edit self, side: Side, distance: Int) {
+  edit reach = if side == :ahead { @right } else { @left }
+  reach = max(reach, distance)
+}
 
 fn bodies_by_row(grid: Grid) -> Map<Int, List<Size>> {
   var by_row = Map<Int, List<Size>>()
