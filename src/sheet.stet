@@ -3,7 +3,8 @@ import markup
 import ./balance { Balanced }
 import ./grid { Grid }
 import ./lettering { Style, font_family, paper }
-import ./picture { draw_rig }
+import ./picture { Picture, draw_rig }
+import ./walk_chart
 import ./wording
 
 const margin = 36
@@ -14,16 +15,19 @@ type Page { parts: List<Html> = [], width: Int = min_content_width, height: Int 
 
 fn Page.skip(edit self, height: Int) { @height += height }
 
-// `part` is drawn with its top left corner at 0, 0.
-fn Page.add(edit self, part: Html, width: Int, height: Int) {
-  @parts.push("<g transform=\"translate({margin} {margin + @height})\">\n{part}</g>\n")
-  @width = max(@width, width)
-  @height += height
+fn Page.add_picture(edit self, picture: Picture) {
+  @parts.push("<g transform=\"translate({margin} {margin + @height})\">\n{picture.svg}</g>\n")
+  @width = max(@width, picture.width)
+  @height += picture.height
 }
 
 fn Page.add_line(edit self, style: Style, text: Str) {
   height = style.size * 3 / 2
-  @add(style.write(text, 0, height / 2), style.width_of(text), height)
+  @add_picture(Picture {
+    svg: style.write(text, 0, height / 2),
+    width: style.width_of(text),
+    height,
+  })
 }
 
 fn Page.finish(self, title: Str) -> Text {
@@ -45,11 +49,19 @@ pub fn draw_sheet(balanced: Balanced, take grid: Grid) -> Text {
   page.add_line(:title, title)
   page.add_line(:headline, wording.advantage(balanced))
   page.add_line(:body, wording.walk(balanced))
+  page.skip(8)
+  page.add_picture(walk_chart.draw(balanced.walk_per_meter()))
   page.skip(28)
 
-  picture = draw_rig(balanced, grid, page.width)
-  page.add(picture.svg, picture.width, picture.height)
+  page.add_picture(draw_rig(balanced, grid, page.width))
   page.skip(28)
+
+  balances = wording.block_balances(balanced)
+  if not balances.is_empty() {
+    page.add_line(:name, wording.balance_heading)
+    for line in balances { page.add_line(:body, line) }
+    page.skip(16)
+  }
 
   page.add_line(:note, wording.unit_key)
   page.add_line(:name, "{wording.assumptions} {wording.no_safe_load}")

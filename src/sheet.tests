@@ -160,3 +160,9 @@ test "the heading gives the advantage and the horse's walk" {
     and svg.contains(">moves 1 m →<")
     and svg.contains(">load 4 P<")
 }
+
+test "the notes show how each block balances" {
+  balanced = solved("log a, a oak a horse")
+  expect draw_sheet(balanced, arrange(balanced.proposal))
+    .contains(">a: 3 P (r1) behind = 3 × 1 P (r2) ahead<")
+}

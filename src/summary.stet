@@ -26,6 +26,6 @@ pub fn summarize(balanced: Balanced) -> Text {
   "{rig.title}\n{wording.advantage(balanced)}\n{wording.walk(balanced)}\n"
     + section("Tension in each rope", ropes)
     + section("Load on each anchor", anchors)
-    + section("Balance at each moving block", wording.block_balances(balanced))
+    + section(wording.balance_heading, wording.block_balances(balanced))
     + "\n{wording.unit_key}\n{wording.assumptions} {wording.no_safe_load}\n"
 }
