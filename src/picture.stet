@@ -25,18 +25,19 @@ const rope_colors: List<Text> = ["#1565a8", "#c2410c", "#1a7f5a", "#8e44a3", "#b
 // It covers 0 to `width` and 0 to `height`.
 pub data Picture { svg: Html, width: Int, height: Int }
 
-// `figures` has an item for each body.
+// `figures` has an item for each body, and `rope_labels` one for each rope.
 type Scene {
   balanced: read Balanced,
   grid: Grid,
   figures: List<Figure?>,
+  rope_labels: List<Text>,
   spacing: Spacing,
   top_row: Int,
 }
 
 fn rope_color(rope: Size) -> Str { rope_colors[rope % rope_colors.size] }
 
-fn strand_label(balanced: Balanced, rope: Size) -> Text {
+fn rope_label(balanced: Balanced, rope: Size) -> Text {
   "{balanced.proposal.rig.ropes[rope].name}: {wording.force(balanced.tension(rope))}"
 }
 
@@ -181,19 +182,21 @@ fn Scene.draw(self) -> Html {
 
   for index, strand in @grid.strands {
     (x, y) = (@spacing.label_xs[index], @y_of(strand.row))
-    text = strand_label(@balanced, strand.rope)
-    parts.push(draw_label("strand", text, x, y, paper, rope_color(strand.rope)))
+    parts.push(
+      draw_label("strand", @rope_labels[strand.rope], x, y, paper, rope_color(strand.rope))
+    )
   }
 
   "{parts}"
 }
 
 pub fn draw_rig(balanced: Balanced, take grid: Grid, min_width: Int) -> Picture {
-  label_widths = grid.strands.map(strand => label_width(strand_label(balanced, strand.rope)))
+  rope_labels = List.filled_by(grid.fittings.size, rope => rope_label(balanced, rope))
+  label_widths = grid.strands.map(strand => label_width(rope_labels[strand.rope]))
   figures = List.filled_by(grid.bars.size, body => Figure.of(balanced, body))
   spacing =
     space_out(grid, extents_of(balanced.proposal.rig, grid, figures), label_widths, min_width)
   rows = grid.rows()
-  scene = Scene { balanced, grid, figures, spacing, top_row: rows.top }
+  scene = Scene { balanced, grid, figures, rope_labels, spacing, top_row: rows.top }
   Picture { svg: scene.draw(), width: scene.spacing.width, height: rows.height() * row_height }
 }
