@@ -13,11 +13,11 @@ const stray_tag_cost = 3
 const sheet_row_cost = 2
 
 const restarts = 8
-const tries_per_rope = 1000
+const tries_per_rope = 3000
 
 // A try takes time in proportion to the strands times the bodies. This limit on all the tries keeps
 // the search to about a second, so a huge rig gets a rougher layout.
-const full_effort = 200_000_000
+const full_effort = 1_000_000_000
 
 type Candidate { plan: Plan, grid: Grid, cost: Int }
 
