@@ -139,7 +139,9 @@ fn order_bodies(rig: Rig, starts: [Side]) -> List<Int> {
     }
   }
 
-  bodies = List.filled_by(rig.bodies.size, body => Size(body))
+  // Starting from the blocks keeps those that don't depend on each other in their listed order.
+  var bodies = List.filled_by(rig.bodies.size, body => Size(body))
+  bodies.sort_by(body => rig.bodies[body].kind != :block)
   match graph.dependency_order(bodies, front_and_back) {
     :sorted(order) => {
       var places = List.filled(bodies.size, 0)

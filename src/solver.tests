@@ -45,6 +45,13 @@ test "a rope that meets only blocks takes its direction from the balance" {
   expect outcome("log a, b oak, b a b horse") == "2:1 ropes 2 3 1 oak 3 behind"
 }
 
+test "blocks side by side keep their listed order" {
+  places = solve(rig_of("log a, log b, log c, oak c oak b oak a horse")).proposal.places
+  expect places[log] < places[2] < places[3] < places[4]
+  reversed = solve(rig_of("log a, log b, log c, oak a oak b oak c horse")).proposal.places
+  expect reversed[log] < reversed[2] < reversed[3] < reversed[4]
+}
+
 test "the advantage may be larger than any Int" {
   expect "{solve(rig_of(doubling_routes(70))).advantage()}" == "1180591620717411303424"
 }
@@ -61,7 +68,7 @@ test "a block that can't balance is named" {
   expect outcome("log a b a horse, a b, log b")
     == "block 'b' can't balance: rope 'r3' would have to push"
   expect outcome("log a b horse, a b")
-    == "block 'b' can't balance: it would have to stand both ahead of 'a' and behind it"
+    == "block 'a' can't balance: it would have to stand both ahead of 'b' and behind it"
 }
 
 test "a rig whose tensions aren't settled is refused" {
