@@ -1,7 +1,9 @@
 // These tests read the finished SVG back, and judge what it shows.
 import ./arrange { arrange }
 import ./figures { Figure }
+import ./rig_file
 import ./samples { random_balanced, solved }
+import ./solver
 
 data Area { left: Int, top: Int, right: Int, bottom: Int }
 data Level { y: Int, from_x: Int, to_x: Int }  // A strand, in the order that its rope runs.
@@ -165,4 +167,42 @@ test "the notes show how each block balances" {
   balanced = solved("log a, a oak a horse")
   expect draw_sheet(balanced, arrange(balanced.proposal))
     .contains(">a: 3 P (r1) behind = 3 × 1 P (r2) ahead<")
+}
+
+fn sheet_for(text: [u8]) -> Text? {
+  balanced = solver.solve(rig_file.parse(text)) catch _ { return none }
+  draw_sheet(balanced, arrange(balanced.proposal, effort: 100_000))
+}
+
+test "markup in a name or a title stays text" {
+  svg = sheet_for("title <script>&\nanchor <a \"b\"\nrope </svg: <a \"b\" > log > horse")
+    else panic("it balances")
+  expect not svg.contains("<script") and not svg.contains("<a ") and svg.count("</svg") == 1
+  expect svg.contains("<title>&lt;script&gt;&amp;</title>")
+}
+
+test "the sheet widens for a long title" {
+  title = "Whoa ".repeat(60).trim()
+  svg = sheet_for("title {title}\nrope trace: log > horse") else panic("it balances")
+  expect attribute(svg, "width") > Style.title.width_of(title)
+}
+
+const every_kind_of_line = """
+  # A comment
+  title Zwei Blöcke
+  anchor o
+  anchor s: behind
+  block a
+  block b
+  rope c: log > a
+  rope m: a > o > b
+  rope f: o > a > b > s > horse
+  """
+
+test "a damaged rig file is refused or drawn, and never crashes" (position: u16, new_byte: u8?) {
+  var text = copy every_kind_of_line.bytes
+  expect sheet_for(text) is not none
+  index = Int(position) % text.size
+  if new_byte is some(byte) { text[index] = byte } else { text.truncate(index) }
+  if sheet_for(text) is some(svg) { expect_notice(svg) }
 }
