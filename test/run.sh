@@ -18,9 +18,31 @@ expect_text() {
   grep -qF -- "$2" "$1" || { echo "expected '$2' in $1, but got: $(cat "$1")"; exit 1; }
 }
 
-printf 'title Two to one\nanchor oak\nrope main: oak > log > horse\n' > in.rig
-expect_exit 0 "$PROGRAM" in.rig
-expect_text out 'Two to one'
+examples=$(dirname "$0")/../examples
+
+# Draws an example, and checks its advantage and the load on one anchor.
+expect_sheet() {
+  expect_exit 0 "$PROGRAM" "$examples/$1.rig" -o sheet.svg
+  expect_text sheet.svg ">Advantage $2<"
+  expect_text sheet.svg ">load $3<"
+  expect_text sheet.svg 'assumes parallel ropes and no friction. It gives no safe working load.'
+
+  # The same rig always gives the same sheet.
+  expect_exit 0 "$PROGRAM" < "$examples/$1.rig"
+  cmp out sheet.svg
+}
+
+expect_sheet change-of-direction '1 : 1' '2 P'
+expect_sheet luff-tackle '3 : 1' '2 P'
+expect_sheet spanish-burton '4 : 1' '5 P'
+expect_sheet tackle-on-tackle '6 : 1' '4 P'
+
+expect_exit 0 "$PROGRAM" "$examples/luff-tackle.rig" --text
+expect_text out 'big oak: 2 P'
+
+expect_exit 1 "$PROGRAM" "$examples/no-choker.rig" -o refused.svg
+expect_text err "block 'runner' can't balance"
+[ ! -e refused.svg ]
 
 expect_exit 3 "$PROGRAM" missing
 expect_text err 'no such file or folder'
