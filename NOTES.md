@@ -20,3 +20,15 @@
    strand runs the way that it pulls, and no rope lies on another rope or on a label.
 6. Every sheet says that it assumes parallel ropes and no friction, and that it gives no safe
    working load.
+
+## Other rules
+- Lines may come in any order. Names may have spaces, but not `>` or `:`, and case doesn't matter.
+- An anchor or a block that no rope reaches is a mistake in the file.
+- No strand may pull the log backward, or leave an anchor on its far side. So a rope can't go
+  straight from one anchor ahead to another. That refusal names the rope and its two stops.
+- A rope that would hang slack is refused, and so is one that nothing pulls.
+- A block that's strapped to an anchor is allowed, and is drawn and listed as a moving block.
+- Ropes never cross each other in the picture. One may pass over the bar of a block or an anchor
+  that it isn't fixed to, and the bar is then drawn with a gap. Lengths aren't to scale.
+- The same file always gives the same sheet.
+- A refused rig leaves the `--out` file as it was, and `--out` may not name the rig file.
