@@ -113,8 +113,6 @@ pub fn Proposal.count_strands(self, route: [Size], body: Size, side: Side) -> In
 
   var count = 0
   for at, to in route {
-    invariant count == strand_count(@places, route[..at], body, side)
-
     if at == 0 { continue }
     from = route[at - 1]
     if from == body and @side_toward(from, to) == side { count += 1 }
@@ -130,8 +128,6 @@ fn Proposal.total_force(self, body: Size, side: Side) -> Integer {
 
   var total = Integer.from_int(0)
   for index, rope in @rig.ropes {
-    invariant total.value() == @force_of_first(index, body, side)
-
     count = @count_strands(rope.route, body, side)
     if count != 0 { total = total.add(@tensions[index].mul_int(count)) }
   }

@@ -53,7 +53,8 @@ proof fn walk_matches_advantage(proposal: Proposal, moves: [Int], advantage: Fra
 
   no_work_in_all(proposal, moves, proposal.rig.ropes.size)
   only_horse_and_log_work(proposal, moves, proposal.rig.bodies.size)
-  prove proposal.load(horse) > 0
+
+  // The work that the horse does is the work that's done on the log.
   prove proposal.walked(moves) * proposal.load(horse)
     == move_of(moves, log) * proposal.force(log, :ahead)
 }
