@@ -65,8 +65,9 @@ failed.
 
 **Only tested:**
 - Reading the rig file, and that fractions are printed in lowest terms.
-- That a rig is refused only if it has no single balance, and that the refusal names a block at
-  fault. The solver is compared on 20,000 rigs with a slow model that tries every order of the blocks.
+- That a rig is refused exactly when it has no single balance. The solver is compared on 20,000 rigs
+  with a slow model that tries every order of the blocks. Which block a refusal names is tested on
+  examples.
 - The picture. Tests read the SVG of generated rigs back, and check each rope's path, the numbers on
   its labels, the notice, and that no rope lies on another rope, a wheel or someone else's label.
   The room for text is an estimate, since the viewer picks the font.
