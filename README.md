@@ -61,7 +61,8 @@ failed.
   and a load counts every strand on its anchor.
 - However the rig moves, if no anchor shifts and every rope keeps its length, the horse walks the
   stated distance for each meter that the log moves.
-- The text summary has the notice about parallel ropes, friction and safe working load.
+- Every sheet that's printed or saved, as SVG or as text, has the notice about parallel ropes,
+  friction and safe working load. Where it stands on the SVG is only tested.
 
 **Only tested:**
 - Reading the rig file, and that fractions are printed in lowest terms.
@@ -69,7 +70,7 @@ failed.
   with a slow model that tries every order of the blocks. Which block a refusal names is tested on
   examples.
 - The picture. Tests read the SVG of generated rigs back, and check each rope's path, the numbers on
-  its labels, the notice, and that no rope lies on another rope, a wheel or someone else's label.
+  its labels, and that no rope lies on another rope, a wheel or someone else's label.
   The room for text is an estimate, since the viewer picks the font.
 - That the usual tackles are drawn with no crossing. The layout comes from a search, so an unusual
   rig may get more crossings than it needs.

@@ -20,6 +20,17 @@ Options is cli.Cli { file as "FILE", out as "-o --out" }
 
 type OutputIsInput {}
 
+// Whatever is printed or saved, as a picture or as text, has the notice.
+fn write_sheet(output: Path?, text: Str) {
+  proved require text.contains("This sheet assumes parallel ropes and no friction.")
+  proved require text.contains("It gives no safe working load.")
+
+  io.save_or_print(output, add => add(text))
+}
+
+claim never uses files except [files.read, write_sheet]
+claim never uses Stdout except [cli.read, cli.report, write_sheet]
+
 fn run(options: Options) {
   input = options.file?.path()
   output = options.out?.path()
@@ -34,7 +45,7 @@ fn run(options: Options) {
     sheet.draw_sheet(balanced, arrange.arrange(balanced.proposal))
   }
 
-  io.save_or_print(output, add => add(result))
+  write_sheet(output, result)
 }
 
 fn report_error(exit_code: u8, message: Str) -> u8 {

@@ -15,35 +15,47 @@ type Page { parts: List<Html> = [], width: Int = min_content_width, height: Int 
 
 fn Page.skip(edit self, height: Int) { @height += height }
 
-fn Page.add_picture(edit self, picture: Picture) {
-  @parts.push("<g transform=\"translate({margin} {margin + @height})\">\n{picture.svg}</g>\n")
+// Makes room for a picture at the bottom, and returns it moved there.
+fn Page.place(edit self, picture: Picture) -> Html {
+  top = margin + @height
   @width = max(@width, picture.width)
   @height += picture.height
+  "<g transform=\"translate({margin} {top})\">\n{picture.svg}</g>\n"
 }
 
-fn Page.add_line(edit self, style: Style, text: Str) {
+fn Page.add_picture(edit self, picture: Picture) {
+  placed = @place(picture)
+  @parts.push(placed)
+}
+
+fn line_of(style: Style, text: Str) -> Picture {
   height = style.size * 3 / 2
-  @add_picture(Picture {
-    svg: style.write(text, 0, height / 2),
-    width: style.width_of(text),
-    height,
-  })
+  Picture { svg: style.write(text, 0, height / 2), width: style.width_of(text), height }
 }
 
-fn Page.finish(self, title: Str) -> Text {
+fn Page.add_line(edit self, style: Style, text: Str) { @add_picture(line_of(style, text)) }
+
+// Ends the sheet with the notice.
+fn Page.finish(take self, title: Str) -> Text {
+  claim result.contains(">{wording.notice}</text>")
+
+  notice = @place(line_of(:name, wording.notice))
   (width, height) = (@width + 2 * margin, @height + 2 * margin)
-  svg: Html = """
+  above: Html = """
     <svg xmlns="http://www.w3.org/2000/svg" width="{width}" height="{height}" viewBox="0 0 {width} {height}" font-family="{font_family}">
     <title>{title}</title>
     <rect width="{width}" height="{height}" fill="{paper}"/>
-    {@parts}</svg>
-
+    {@parts}
     """
-  svg.xml()
+
+  // The notice has no outside text for `xml` to clean, and a proof can't follow it through there.
+  "{above.xml()}{notice.text()}</svg>\n"
 }
 
 // `grid` has to be a layout of this rig.
 pub fn draw_sheet(balanced: Balanced, take grid: Grid) -> Text {
+  claim result.contains(">{wording.notice}</text>")
+
   title = balanced.proposal.rig.title
   var page = Page {}
   page.add_line(:title, title)
@@ -64,6 +76,5 @@ pub fn draw_sheet(balanced: Balanced, take grid: Grid) -> Text {
   }
 
   page.add_line(:note, wording.unit_key)
-  page.add_line(:name, "{wording.assumptions} {wording.no_safe_load}")
   page.finish(title)
 }

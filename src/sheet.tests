@@ -25,6 +25,11 @@ fn number(text: Str) -> Int { text.to_int() else panic("{text} isn't a number") 
 
 fn attribute(element: Str, name: Str) -> Int { number(between(element, " {name}=\"", "\"")) }
 
+fn translation(element: Str) -> (Int, Int) {
+  (x, some(y)) = between(element, "translate(", ")").cut(' ') else panic("no place")
+  (number(x), number(y))
+}
+
 // Returns the source that follows each use of a class.
 fn of_class(svg: Str, class: Str) -> List<Str> {
   copy svg.split_text("class=\"{class}\"").list()[1..]
@@ -126,8 +131,7 @@ fn figure_areas(balanced: Balanced, svg: Str) -> List<Area> {
     expect captions[0].ends_with(">{body.name}")
       and captions[1].ends_with(" {balanced.load(index)} P")
 
-    [x, y] =
-      between(element, "translate(", ")").words().map(word => number(word)) else panic("no place")
+    (x, y) = translation(element)
     far_x = x + number(between(element, "scale(", " ")) * figure.width()
     areas.push(Area { left: min(x, far_x), top: y - 45, right: max(x, far_x), bottom: y + 45 })
   }
@@ -139,10 +143,17 @@ fn expect_apart(areas: [Area]) {
   for at, area in areas { expect areas[..at].filter(other => other.meets(area)) == [] }
 }
 
+const notice = "This sheet assumes parallel ropes and no friction. It gives no safe working load."
+
+// The notice is drawn last, so nothing covers it, and it lies within the sheet.
 fn expect_notice(svg: Str) {
-  expect svg.contains(
-    ">This sheet assumes parallel ropes and no friction. It gives no safe working load.</text>"
-  )
+  last_part = svg.split_text("<g transform=").last() else panic("the sheet is empty")
+  expect last_part.ends_with(">{notice}</text>\n</g>\n</svg>\n")
+
+  (x, y) = translation(last_part)
+  (left, baseline) = (x + attribute(last_part, "x"), y + attribute(last_part, "y"))
+  expect 0 <= left <= attribute(svg, "width") - Style.name.width_of(notice)
+  expect Style.name.size <= baseline <= attribute(svg, "height") - Style.name.size
 }
 
 test "the picture shows the rig that was solved" (seed: u64, is_searched: Bool) {

@@ -27,5 +27,5 @@ pub fn summarize(balanced: Balanced) -> Text {
     + section("Tension in each rope", ropes)
     + section("Load on each anchor", anchors)
     + section(wording.balance_heading, wording.block_balances(balanced))
-    + "\n{wording.unit_key}\n{wording.assumptions} {wording.no_safe_load}\n"
+    + "\n{wording.unit_key}\n{wording.notice}\n"
 }

@@ -3,8 +3,9 @@ import ./balance { Balanced }
 import ./fraction { Fraction }
 import ./rig { Side }
 
-pub const assumptions = "This sheet assumes parallel ropes and no friction."
-pub const no_safe_load = "It gives no safe working load."
+pub const notice =
+  "This sheet assumes parallel ropes and no friction. It gives no safe working load."
+
 pub const balance_heading = "Balance at each moving block"
 pub const unit_key = "P is the horse's pull."
 
