@@ -1,6 +1,8 @@
 // These tests read the finished SVG back, and judge what it shows.
 import ./arrange { arrange }
 import ./figures { Figure }
+import ./motion { Motion, motion_of }
+import ./rig { Side, horse, log }
 import ./rig_file
 import ./samples { random_balanced, solved }
 import ./solver
@@ -143,6 +145,118 @@ fn expect_apart(areas: [Area]) {
   for at, area in areas { expect areas[..at].filter(other => other.meets(area)) == [] }
 }
 
+fn texts(svg: Str) -> List<Text> {
+  svg.split_text("<text").list()[1..].map(element => "{between(element, ">", "<")}")
+}
+
+// Reads a force such as "3/2 P" as its numerator and its denominator.
+fn read_force(text: Str) -> (Int, Int) {
+  (top, bottom) = (text.strip_suffix(" P") else panic("{text} isn't a force")).cut('/')
+  (number(top), number(bottom else "1"))
+}
+
+// Adds up a sum such as "2 P (r1) + 2 × 1/2 P (r3)", in lowest terms.
+fn add_up(sum: Str) -> (Int, Int) {
+  var top = 0, bottom = 1
+  for term in sum.split_text(" + ") {
+    (first, second) = term.cut_text(" (").0.cut_text(" × ")
+    count = if second is none { 1 } else { number(first) }
+    (part, whole) = read_force(second else first)
+    (top, bottom) = (top * whole + count * part * bottom, bottom * whole)
+  }
+
+  factor = top.gcd(bottom)
+  (top / factor, bottom / factor)
+}
+
+// Writes the sum of the strands that the picture shows leaving `block` toward `side`, with the
+// tensions on their labels.
+fn drawn_pulls(balanced: Balanced, svg: Str, block: Size, side: Side) -> Text {
+  wheels = of_class(svg, "wheel").map(element => wheel_area(element))
+  var terms = List<Text>()
+  for index, rope in balanced.proposal.rig.ropes {
+    var count = 0
+    for at, level in follow_rope(of_class(svg, "rope")[index], wheels) {
+      heading = (level.to_x - level.from_x).sign()
+      if rope.route[at] == block and heading == side.sign() { count += 1 }
+      if rope.route[at + 1] == block and heading == -side.sign() { count += 1 }
+    }
+
+    if count == 0 { continue }
+    tension = between(svg, ">{rope.name}: ", "<")
+    terms.push("{if count == 1 { "" } else { "{count} × " }}{tension} ({rope.name})")
+  }
+
+  terms.join(" + ")
+}
+
+// Expects one line for each block, from the log forward, that lists the strands which are drawn on
+// it, and whose two sides add up to the same.
+fn expect_true_balances(balanced: Balanced, svg: Str) {
+  bodies = balanced.proposal.rig.bodies
+  var expected = List<Text>()
+  for block in List
+      .filled_by(bodies.size, body => Size(body))
+      .sorted_by(body => balanced.proposal.places[body]) {
+    if bodies[block].kind != :block { continue }
+    behind = drawn_pulls(balanced, svg, block, :behind)
+    ahead = drawn_pulls(balanced, svg, block, :ahead)
+    expect add_up(behind) == add_up(ahead)
+    expected.push("{bodies[block].name}: {behind} behind = {ahead} ahead")
+  }
+
+  lines = texts(svg)
+  end = lines.find("P is the horse&#39;s pull.") else panic("the sheet doesn't say what P is")
+  heading = lines.find("Balance at each moving block")
+  expect (heading is none) == expected.is_empty()
+  if heading is some(at) { expect lines[at + 1..end] == expected }
+}
+
+// Expects the heading, the chart and the captions to show the movement that the ropes call for.
+fn expect_true_walk(motion: Motion, svg: Str) {
+  walk = "{motion.meters()} m"
+  way = if motion.horse > 0 { "same" } else { "opposite" }
+  expect texts(svg)[1..7] == [
+    "Advantage {motion.horse.abs()} : {motion.log}",
+    "For each meter the log moves, the horse walks {walk} the {way} way.",
+    "log",
+    "1 m",
+    "horse",
+    walk,
+  ]
+
+  // A bar is drawn to a tenth of a pixel, and is at least a pixel long.
+  widths = of_class(svg, "walk").map(bar => between(bar, " width=\"", "\"").to_float())
+  [some(log_bar), some(horse_bar)] = widths else panic("the chart has two bars")
+  meters = F64(motion.horse.abs()) / F64(motion.log)
+  expect (horse_bar - max(meters * log_bar, 1.0)).abs() <= 0.0501 * (meters + 1.0)
+
+  figures = of_class(svg, "figure")
+  expect texts(figures[log])[2] == "moves 1 m →"
+  expect texts(figures[horse])[2]
+    == if motion.horse > 0 { "walks {walk} →" } else { "← walks {walk}" }
+}
+
+// The horse faces the way that it walks, which is away from the rope that's drawn to it.
+fn expect_horse_faces(heading: Int, horse_rope: Size, svg: Str) {
+  expect number(between(of_class(svg, "figure")[horse], "scale(", " ")) == heading
+
+  wheels = of_class(svg, "wheel").map(element => wheel_area(element))
+  trace = follow_rope(of_class(svg, "rope")[horse_rope], wheels).last() else panic("no strand")
+  expect (trace.to_x - trace.from_x).sign() == heading
+}
+
+fn expect_true_sheet(balanced: Balanced, svg: Str) {
+  motion = motion_of(balanced.proposal) else panic("the rig is locked")
+  horse_rope =
+    balanced.proposal.rig.ropes.find_where(rope => rope.route.has(horse)) else panic("no horse")
+  expect_true_picture(balanced, svg)
+  expect_true_balances(balanced, svg)
+  expect_true_walk(motion, svg)
+  expect_horse_faces(motion.horse.sign(), horse_rope, svg)
+  expect_notice(svg)
+}
+
 const notice = "This sheet assumes parallel ropes and no friction. It gives no safe working load."
 
 // The notice is drawn last, so nothing covers it, and it lies within the sheet.
@@ -156,12 +270,24 @@ fn expect_notice(svg: Str) {
   expect Style.name.size <= baseline <= attribute(svg, "height") - Style.name.size
 }
 
-test "the picture shows the rig that was solved" (seed: u64, is_searched: Bool) {
+test "the sheet shows the rig that was solved" (seed: u64, is_searched: Bool) {
   balanced = random_balanced(seed)
   grid = arrange(balanced.proposal, effort: if is_searched { 2_000_000 } else { 0 })
-  svg = draw_sheet(balanced, grid)
-  expect_true_picture(balanced, svg)
-  expect_notice(svg)
+  expect_true_sheet(balanced, draw_sheet(balanced, grid))
+}
+
+test "the sheets that are read back include each kind of walk and of sum" {
+  var seen = Set<Text>()
+  for seed in 0..150 {
+    balanced = random_balanced(u64(seed))
+    svg = draw_sheet(balanced, arrange(balanced.proposal, effort: 0))
+    expect_true_sheet(balanced, svg)
+    for part in ["same way", "opposite way", "/2 m", "/3 m", " × ", " + ", "/2 P ("] {
+      if svg.contains(part) { seen.add(part) }
+    }
+  }
+
+  expect seen.size == 7
 }
 
 test "the heading gives the advantage and the horse's walk" {
