@@ -14,8 +14,8 @@
 2. Every tension and load is an exact fraction of the horse's pull, and an anchor's load counts
    every strand on it.
 3. The horse's walk is the one that the ropes really call for: no rope has to stretch or go slack.
-4. A rig that can't balance gets no sheet, and the refusal names the block. One that can balance,
-   in just one way, gets its sheet.
+4. A rig that can't balance gets no sheet, and the refusal names a block that has a part in the
+   failure. One that can balance, in just one way, gets its sheet.
 5. The picture shows the rig that was solved: each rope passes its wheels in the order given, each
    strand runs the way that it pulls, and no rope lies on another rope or on a label.
 6. Every sheet says that it assumes parallel ropes and no friction, and that it gives no safe
@@ -26,6 +26,8 @@
 - An anchor or a block that no rope reaches is a mistake in the file.
 - No strand may pull the log backward, or leave an anchor on its far side. So a rope can't go
   straight from one anchor ahead to another. That refusal names the rope and its two stops.
+- If several blocks share a fault, the refusal names one that's pulled only one way, or else the
+  first in the file that can't balance along with those above it.
 - A rope that would hang slack is refused, and so is one that nothing pulls.
 - A block that's strapped to an anchor is allowed, and is drawn and listed as a moving block.
 - Ropes never cross each other in the picture. One may pass over the bar of a block or an anchor

@@ -2,7 +2,7 @@
 // in every order, reads each strand's direction off that order, and solves by Cramer's rule.
 import random
 import ./rig { Rig }
-import ./samples { random_routes, rig_of }
+import ./samples { random_routes, random_tangle, rig_of }
 import ./solver
 
 // `loads` has the sum of the tensions on each body, in the same unit as `tensions`.
@@ -137,4 +137,10 @@ test "the solver agrees with the model on any rig" (seed: u64) {
   var rng = random.new(seed)
   block_count = rng.below(4)
   _ = compare(random_routes(edit rng, block_count))
+}
+
+test "the solver agrees with the model on tangled rigs" (seed: u64) {
+  var rng = random.new(seed)
+  block_count = 1 + rng.below(3)
+  _ = compare(random_tangle(edit rng, block_count))
 }

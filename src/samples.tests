@@ -68,6 +68,27 @@ pub fn random_routes(edit rng: random.Rng, block_count: Size) -> Text {
   routes.join(", ")
 }
 
+// Makes up routes that go from block to block in no order, and mostly pull each block both ways.
+// Few of these rigs balance, and it usually takes several blocks to show why.
+pub fn random_tangle(edit rng: random.Rng, block_count: Size) -> Text {
+  var routes = List<Text>()
+  for rope in 0..block_count + 1 + rng.below(4) / 3 {
+    var route = List<Text>(), is_front = rng.below(2) == 0
+    for _ in 0..2 + rng.below(3) {
+      fixed = if is_front { "oak" } else { "log" }
+      stop = if rng.below(4) == 0 { fixed } else { "b{rng.below(block_count)}" }
+      route.push(if route.last() == stop { fixed } else { stop })
+      is_front = not is_front
+    }
+
+    if rope == 0 { route.push("horse") }
+    routes.push(route.join(" "))
+  }
+
+  rng.shuffle(edit routes)
+  routes.join(", ")
+}
+
 pub fn solved(routes: Str) -> Balanced {
   solver.solve(rig_of(routes)) catch refusal { panic("{routes}: {refusal.message()}") }
 }

@@ -1,0 +1,106 @@
+// Works out why a rig has no single set of taut tensions, and which block to name.
+//
+// One block's fault can leave ropes slack or pushing all through a rig, so the solver's answer
+// doesn't show where it lies. Here we add the blocks one at a time, and name the first that can't
+// balance along with those before it.
+import ./elimination { Solutions }
+import ./equations { Equation }
+import ./refusal { Refusal }
+import ./rig { Rig, Side, log }
+
+// A settled rope's tension rises or falls with that of a free rope.
+data Term { free_rope: Size, rises: Bool }
+
+// Ropes that have to be slack, or ropes of which one has to push if the others pull.
+type Fault = slack(List<Size>) | pushing(List<Size>)
+
+fn is_one_sided(equation: Equation, fixed_starts: [Side?]) -> Bool {
+  nets = equation.net_strands
+  if nets.size <= 1 { return nets.size == 1 }
+  nets.all((rope, _) => fixed_starts[rope] is not none)
+    and (nets.all((_, net) => net > 0) or nets.all((_, net) => net < 0))
+}
+
+// Returns what each rope's tension depends on, with the lowest free rope first.
+fn terms_by_rope(solutions: Solutions, rope_count: Size) -> List<List<Term>> {
+  var terms = List.filled(rope_count, List<Term>())
+  for free_rope in solutions.free.keys().sorted() {
+    tensions = solutions.free[free_rope]
+    is_negated = tensions[free_rope].negative
+    for rope, tension in tensions {
+      if tension.is_zero() { continue }
+      terms[rope].push(Term { free_rope, rises: tension.negative == is_negated })
+    }
+  }
+
+  terms
+}
+
+// Returns none if some solution has every rope taut.
+//
+// This is the dual simplex method. Each rope that can't be turned round has to carry at least its
+// own share, which is far less than that of the rope before it, and each free rope carries just its
+// share. So a tension's first term decides whether it falls short. Always choosing the lowest rope
+// is Bland's rule, without which the loop might not end.
+fn find_fault(edit solutions: Solutions, fixed_starts: [Side?]) -> Fault? {
+  ropes = List.filled_by(fixed_starts.size, rope => Size(rope))
+  loop {
+    terms = terms_by_rope(solutions, ropes.size)
+    slack = ropes.filter(rope => terms[rope].is_empty())
+    if not slack.is_empty() { return :slack(slack) }
+
+    short = try ropes.first_where(rope => {
+      lead = terms[rope][0]
+      fixed_starts[rope] is not none and (lead.free_rope > rope or not lead.rises)
+    })
+
+    helper = terms[short].first_where(term => term.rises or fixed_starts[term.free_rope] is none)
+      else return :pushing([short] + terms[short].map(term => term.free_rope))
+    solutions.exchange(helper.free_rope, short)
+  }
+}
+
+fn Fault.refusal(self, rig: Rig, equation: Equation, horse_rope: Size) -> Refusal {
+  block = rig.bodies[equation.block].name
+  (:slack(ropes) | :pushing(ropes)) = self
+
+  // The logger will look for the rope on this block, and knows that the horse pulls.
+  rope = ropes.min_by(rope => (rope == horse_rope, not equation.net_strands.has(rope), rope))
+    else panic("a fault has a rope")
+  match self {
+    :slack(_) if ropes.has(horse_rope) => :pulls_differ(block)
+    :slack(_) => :rope_slack(block, rig.ropes[rope].name)
+    :pushing(_) => :rope_pushes(block, rig.ropes[rope].name)
+  }
+}
+
+// `solved` has the solutions of all the equations.
+pub fn explain(
+  rig: Rig,
+  fixed_starts: [Side?],
+  equations: [Equation],
+  solved: Solutions,
+  horse_rope: Size,
+) -> Refusal {
+  if equations.first_where(equation => is_one_sided(equation, fixed_starts)) is some(equation) {
+    return :pulled_one_way(rig.bodies[equation.block].name)
+  }
+
+  var solutions = Solutions(rig.ropes.size)
+  for equation in equations {
+    solutions.narrow(equation, horse_rope)
+    if find_fault(edit solutions, fixed_starts) is some(fault) {
+      return fault.refusal(rig, equation, horse_rope)
+    }
+  }
+
+  if solved.free.keys().filter(rope => rope != horse_rope).min() is some(index) {
+    rope = rig.ropes[index]
+    block = rope.route.first_where(stop => rig.bodies[stop].kind == :block)
+      else return :rope_idle(rope.name)
+    return :share_unknown(rig.bodies[block].name, rope.name)
+  }
+
+  if rig.ropes.any(rope => rope.route.has(log)) { panic("the rig has a single balance") }
+  :log_not_pulled
+}
