@@ -10,18 +10,27 @@ import ./rig { Kind, Rig, Side, horse, log, strand_side }
 // along it. Tensions are whole numbers of some small unit, so only their ratios matter.
 pub data Proposal { rig: Rig, places: List<Int>, tensions: List<Integer> }
 
-pub type Balanced { pub readonly proposal: Proposal }
-  claim is_balanced(@proposal)
+// A Proposal as the claims see it, with numbers of any size.
+pub spec data Answer { rig: Rig, places: List<Int>, tensions: List<Int> }
 
-spec fn is_balanced(proposal: Proposal) -> Bool {
-  has_every_part(proposal)
-    and (every tension in proposal.tensions { tension.value() > 0 })
-    and (every rope in proposal.rig.ropes { is_reeved(proposal.places, rope.route) })
-    and every body in 0..proposal.rig.bodies.size {
+pub spec fn Proposal.exact(self) -> Answer {
+  Answer { rig: @rig, places: @places, tensions: @tensions.map(tension => tension.value()) }
+}
+
+pub type Balanced { pub readonly proposal: Proposal }
+  claim is_balanced(@proposal.exact())
+
+pub spec fn is_balanced(answer: Answer) -> Bool {
+  has_every_part(answer.rig)
+    and answer.places.size == answer.rig.bodies.size
+    and answer.tensions.size == answer.rig.ropes.size
+    and (every tension in answer.tensions { tension > 0 })
+    and (every rope in answer.rig.ropes { is_reeved(answer.places, rope.route) })
+    and every body in 0..answer.rig.bodies.size {
       is_steady(
-        proposal.rig.bodies[body].kind,
-        proposal.force(body, :behind),
-        proposal.force(body, :ahead),
+        answer.rig.bodies[body].kind,
+        answer.force(body, :behind),
+        answer.force(body, :ahead),
       )
     }
 }
@@ -65,28 +74,26 @@ spec fn strand_count(places: [Int], route: [Size], body: Int, side: Side) -> Int
 }
 
 // The force on `body` toward `side` from the first `count` ropes.
-spec fn Proposal.force_of_first(self, count: Int, body: Int, side: Side) -> Int {
+spec fn Answer.force_of_first(self, count: Int, body: Int, side: Side) -> Int {
   if count <= 0 or count > @rig.ropes.size or count > @tensions.size { return 0 }
   @force_of_first(count - 1, body, side)
-    + @tensions[count - 1].value() * strand_count(@places, @rig.ropes[count - 1].route, body, side)
+    + @tensions[count - 1] * strand_count(@places, @rig.ropes[count - 1].route, body, side)
 }
 
-spec fn Proposal.force(self, body: Int, side: Side) -> Int {
+spec fn Answer.force(self, body: Int, side: Side) -> Int {
   @force_of_first(@rig.ropes.size, body, side)
 }
 
 // The sum of the tensions of all the strands on a body.
-spec fn Proposal.load(self, body: Int) -> Int { @force(body, :behind) + @force(body, :ahead) }
+spec fn Answer.load(self, body: Int) -> Int { @force(body, :behind) + @force(body, :ahead) }
 
-fn has_every_part(proposal: Proposal) -> Bool {
-  bodies = proposal.rig.bodies
+fn has_every_part(rig: Rig) -> Bool {
+  bodies = rig.bodies
   bodies.size > horse
     and bodies[log].kind == :log
     and bodies[horse].kind == :horse
     and bodies[horse + 1..].all(body => body.kind is :block | :anchor(_))
-    and proposal.places.size == bodies.size
-    and proposal.tensions.size == proposal.rig.ropes.size
-    and proposal.rig.ropes.all(rope => rope.route.all(stop => stop < bodies.size))
+    and rig.ropes.all(rope => rope.route.all(stop => stop < bodies.size))
 }
 
 fn turns_back_at_wheels(places: [Int], route: [Size]) -> Bool {
@@ -124,7 +131,7 @@ pub fn Proposal.count_strands(self, route: [Size], body: Size, side: Side) -> In
 
 fn Proposal.total_force(self, body: Size, side: Side) -> Integer {
   require @tensions.size == @rig.ropes.size
-  claim result.value() == @force(body, side)
+  claim result.value() == @exact().force(body, side)
 
   var total = Integer.from_int(0)
   for index, rope in @rig.ropes {
@@ -151,10 +158,12 @@ fn holds_steady(kind: Kind, behind: Integer, ahead: Integer) -> Bool {
 }
 
 pub fn Balanced.check(take proposal: Proposal) -> Balanced? {
-  claim (result is not none) == is_balanced(old proposal)
+  claim (result is not none) == is_balanced((old proposal).exact())
   claim if result is some(balanced) { balanced.proposal == old proposal }
 
-  if not has_every_part(proposal) { return none }
+  if not has_every_part(proposal.rig) { return none }
+  if proposal.places.size != proposal.rig.bodies.size { return none }
+  if proposal.tensions.size != proposal.rig.ropes.size { return none }
   if not proposal.tensions.all(tension => is_positive(tension)) { return none }
   if not proposal.rig.ropes.all(rope => turns_back_at_wheels(proposal.places, rope.route)) {
     return none
@@ -170,34 +179,34 @@ pub fn Balanced.check(take proposal: Proposal) -> Balanced? {
 }
 
 fn Balanced.total_load(self, body: Size) -> Integer {
-  claim result.value() == @proposal.load(body)
+  claim result.value() == @proposal.exact().load(body)
 
   @proposal.total_force(body, :behind).add(@proposal.total_force(body, :ahead))
 }
 
 // A rope's tension, as a fraction of the horse's pull.
 pub fn Balanced.tension(self, rope: Size) -> Fraction {
-  claim result.is_ratio(@proposal.tensions[rope].value(), @proposal.load(horse))
+  claim result.is_ratio(@proposal.tensions[rope].value(), @proposal.exact().load(horse))
 
   Fraction(@proposal.tensions[rope], @total_load(horse))
 }
 
 // The load on an anchor or the log, as a fraction of the horse's pull.
 pub fn Balanced.load(self, body: Size) -> Fraction {
-  claim result.is_ratio(@proposal.load(body), @proposal.load(horse))
+  claim result.is_ratio(@proposal.exact().load(body), @proposal.exact().load(horse))
 
   Fraction(@total_load(body), @total_load(horse))
 }
 
 pub fn Balanced.advantage(self) -> Fraction {
-  claim result.is_ratio(@proposal.force(log, :ahead), @proposal.load(horse))
+  claim result.is_ratio(@proposal.exact().force(log, :ahead), @proposal.exact().load(horse))
 
   @load(log)
 }
 
 // The horse walks away from its rope.
 pub fn Balanced.horse_heading(self) -> Side {
-  claim @proposal.force(horse, result) == 0
+  claim @proposal.exact().force(horse, result) == 0
 
   if @proposal.total_force(horse, :ahead).is_zero() { :ahead } else { :behind }
 }

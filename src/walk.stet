@@ -3,7 +3,9 @@
 // nothing, so what the horse puts in is what the log gets.
 part of balance
 
-// `moves` has how far ahead each body moves, in any unit.
+// How far ahead each body moves, in any unit. The numbers may be of any size.
+pub spec data Movement { moves: List<Int> }
+
 spec fn move_of(moves: [Int], body: Int) -> Int { moves.get(body) else 0 }
 
 // How much longer a rope would have to be after the bodies have moved.
@@ -17,46 +19,48 @@ spec fn stretch(places: [Int], route: [Size], moves: [Int]) -> Int {
 }
 
 // No anchor shifts, and every rope keeps its length.
-spec fn Proposal.allows(self, moves: [Int]) -> Bool {
+spec fn Answer.allows(self, moves: [Int]) -> Bool {
   (every body in 0..@rig.bodies.size {
     if @rig.bodies[body].kind is :anchor(_) { move_of(moves, body) == 0 }
   }) and every rope in @rig.ropes { stretch(@places, rope.route, moves) == 0 }
 }
 
 // How far the horse moves away from its rope.
-spec fn Proposal.walked(self, moves: [Int]) -> Int {
+spec fn Answer.walked(self, moves: [Int]) -> Int {
   if @force(horse, :ahead) == 0 { move_of(moves, horse) } else { -move_of(moves, horse) }
 }
 
 // The meters that the horse walks for each meter that the log moves.
 pub fn Balanced.walk_per_meter(self) -> Fraction {
-  claim every moves: List<Int> {
-    if @proposal.allows(moves) {
-      result.is_ratio(@proposal.walked(moves), move_of(moves, log))
+  spec answer = @proposal.exact()
+  claim every movement: Movement {
+    if answer.allows(movement.moves) {
+      result.is_ratio(answer.walked(movement.moves), move_of(movement.moves, log))
     }
   }
 
   ratio = @advantage()
-  prove every moves: List<Int> {
-    if @proposal.allows(moves) { ratio.is_ratio(@proposal.walked(moves), move_of(moves, log)) }
+  prove every movement: Movement {
+    if answer.allows(movement.moves) {
+      ratio.is_ratio(answer.walked(movement.moves), move_of(movement.moves, log))
+    }
   } by {
-    if @proposal.allows(moves) { walk_matches_advantage(@proposal, moves, ratio) }
+    walk_matches_advantage(answer, movement.moves, ratio)
   }
 
   ratio
 }
 
-proof fn walk_matches_advantage(proposal: Proposal, moves: [Int], advantage: Fraction) {
-  require is_balanced(proposal), proposal.allows(moves)
-  require advantage.is_ratio(proposal.force(log, :ahead), proposal.load(horse))
-  claim advantage.is_ratio(proposal.walked(moves), move_of(moves, log))
+proof fn walk_matches_advantage(answer: Answer, moves: [Int], advantage: Fraction) {
+  require is_balanced(answer), answer.allows(moves)
+  require advantage.is_ratio(answer.force(log, :ahead), answer.load(horse))
+  claim advantage.is_ratio(answer.walked(moves), move_of(moves, log))
 
-  no_work_in_all(proposal, moves, proposal.rig.ropes.size)
-  only_horse_and_log_work(proposal, moves, proposal.rig.bodies.size)
+  no_work_in_all(answer, moves, answer.rig.ropes.size)
+  only_horse_and_log_work(answer, moves, answer.rig.bodies.size)
 
   // The work that the horse does is the work that's done on the log.
-  prove proposal.walked(moves) * proposal.load(horse)
-    == move_of(moves, log) * proposal.force(log, :ahead)
+  prove answer.walked(moves) * answer.load(horse) == move_of(moves, log) * answer.force(log, :ahead)
 }
 
 // The work that a rope with a tension of 1 does on the first `bodies` bodies.
@@ -68,11 +72,11 @@ spec fn route_work(places: [Int], route: [Size], moves: [Int], bodies: Int) -> I
 }
 
 // The work that the first `ropes` ropes do on the first `bodies` bodies.
-spec fn work(proposal: Proposal, moves: [Int], ropes: Int, bodies: Int) -> Int {
+spec fn work(answer: Answer, moves: [Int], ropes: Int, bodies: Int) -> Int {
   if bodies <= 0 { return 0 }
   body = bodies - 1
-  net = proposal.force_of_first(ropes, body, :ahead) - proposal.force_of_first(ropes, body, :behind)
-  work(proposal, moves, ropes, body) + move_of(moves, body) * net
+  net = answer.force_of_first(ropes, body, :ahead) - answer.force_of_first(ropes, body, :behind)
+  work(answer, moves, ropes, body) + move_of(moves, body) * net
 }
 
 proof fn last_strand_work(places: [Int], route: [Size], moves: [Int], bodies: Int) {
@@ -99,40 +103,40 @@ proof fn work_undoes_stretch(places: [Int], route: [Size], moves: [Int]) {
   if route.size >= 2 { work_undoes_stretch(places, route[..route.size - 1], moves) }
 }
 
-proof fn last_rope_work(proposal: Proposal, moves: [Int], ropes: Int, bodies: Int) {
-  require 0 <= ropes <= proposal.rig.ropes.size, proposal.tensions.size == proposal.rig.ropes.size
-  claim if ropes == 0 { work(proposal, moves, ropes, bodies) == 0 }
+proof fn last_rope_work(answer: Answer, moves: [Int], ropes: Int, bodies: Int) {
+  require 0 <= ropes <= answer.rig.ropes.size, answer.tensions.size == answer.rig.ropes.size
+  claim if ropes == 0 { work(answer, moves, ropes, bodies) == 0 }
   claim if ropes > 0 {
-    work(proposal, moves, ropes, bodies)
-      == work(proposal, moves, ropes - 1, bodies)
-        + proposal.tensions[ropes - 1].value() * route_work(
-          proposal.places,
-          proposal.rig.ropes[ropes - 1].route,
+    work(answer, moves, ropes, bodies)
+      == work(answer, moves, ropes - 1, bodies)
+        + answer.tensions[ropes - 1] * route_work(
+          answer.places,
+          answer.rig.ropes[ropes - 1].route,
           moves,
           bodies,
         )
   }
 
-  if bodies > 0 { last_rope_work(proposal, moves, ropes, bodies - 1) }
+  if bodies > 0 { last_rope_work(answer, moves, ropes, bodies - 1) }
 }
 
-proof fn no_work_in_all(proposal: Proposal, moves: [Int], ropes: Int) {
-  require is_balanced(proposal), proposal.allows(moves), 0 <= ropes <= proposal.rig.ropes.size
-  claim work(proposal, moves, ropes, proposal.places.size) == 0
+proof fn no_work_in_all(answer: Answer, moves: [Int], ropes: Int) {
+  require is_balanced(answer), answer.allows(moves), 0 <= ropes <= answer.rig.ropes.size
+  claim work(answer, moves, ropes, answer.places.size) == 0
 
-  last_rope_work(proposal, moves, ropes, proposal.places.size)
+  last_rope_work(answer, moves, ropes, answer.places.size)
   if ropes > 0 {
-    no_work_in_all(proposal, moves, ropes - 1)
-    work_undoes_stretch(proposal.places, proposal.rig.ropes[ropes - 1].route, moves)
+    no_work_in_all(answer, moves, ropes - 1)
+    work_undoes_stretch(answer.places, answer.rig.ropes[ropes - 1].route, moves)
   }
 }
 
 // Anchors don't move, and the forces on a block cancel.
-proof fn only_horse_and_log_work(proposal: Proposal, moves: [Int], bodies: Int) {
-  require is_balanced(proposal), proposal.allows(moves), horse < bodies <= proposal.rig.bodies.size
-  claim work(proposal, moves, proposal.rig.ropes.size, bodies)
-    == move_of(moves, log) * proposal.load(log)
-      + move_of(moves, horse) * (proposal.force(horse, :ahead) - proposal.force(horse, :behind))
+proof fn only_horse_and_log_work(answer: Answer, moves: [Int], bodies: Int) {
+  require is_balanced(answer), answer.allows(moves), horse < bodies <= answer.rig.bodies.size
+  claim work(answer, moves, answer.rig.ropes.size, bodies)
+    == move_of(moves, log) * answer.load(log)
+      + move_of(moves, horse) * (answer.force(horse, :ahead) - answer.force(horse, :behind))
 
-  if bodies > horse + 1 { only_horse_and_log_work(proposal, moves, bodies - 1) }
+  if bodies > horse + 1 { only_horse_and_log_work(answer, moves, bodies - 1) }
 }
