@@ -1,9 +1,10 @@
 // What it means for a rig to balance. The solver only proposes an answer. Every number on a sheet
 // comes from a Balanced, which nothing but the check in this module can make.
-part walk
+part walk, only_balance
 
 import big { Integer }
 import ./fraction { Fraction }
+import ./linear { dot, dot_is_linear, entry, mix }
 import ./rig { Kind, Rig, Side, horse, log, strand_side }
 
 // A body with a higher place stands further ahead. A rope with no friction has the same tension all
