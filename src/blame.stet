@@ -22,8 +22,13 @@ fn is_one_sided(equation: Equation, fixed_starts: [Side?]) -> Bool {
 }
 
 // Returns what each rope's tension depends on, with the lowest free rope first.
-fn terms_by_rope(solutions: Solutions, rope_count: Size) -> List<List<Term>> {
-  var terms = List.filled(rope_count, List<Term>())
+fn terms_by_rope(solutions: Solutions) -> List<List<Term>> {
+  claim result.size == solutions.rope_count
+  claim every rope, terms in result {
+    every term in terms { solutions.depends_on(rope, term.free_rope) }
+  }
+
+  var terms = List.filled(solutions.rope_count, List<Term>())
   for free_rope in solutions.free.keys().sorted() {
     tensions = solutions.free[free_rope]
     is_negated = tensions[free_rope].negative
@@ -45,7 +50,7 @@ fn terms_by_rope(solutions: Solutions, rope_count: Size) -> List<List<Term>> {
 fn find_fault(edit solutions: Solutions, fixed_starts: [Side?]) -> Fault? {
   ropes = List.filled_by(fixed_starts.size, rope => Size(rope))
   loop {
-    terms = terms_by_rope(solutions, ropes.size)
+    terms = terms_by_rope(solutions)
     slack = ropes.filter(rope => terms[rope].is_empty())
     if not slack.is_empty() { return :slack(slack) }
 
@@ -88,7 +93,7 @@ pub fn explain(
 
   var solutions = Solutions(rig.ropes.size)
   for equation in equations {
-    solutions.narrow(equation, horse_rope)
+    solutions.narrow(equation.net_strands, horse_rope)
     if find_fault(edit solutions, fixed_starts) is some(fault) {
       return fault.refusal(rig, equation, horse_rope)
     }

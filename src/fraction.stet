@@ -3,13 +3,37 @@ import big { Integer }
 
 pub type Fraction { pub readonly numerator: Integer, pub readonly denominator: Integer }
 
-// Returns a positive number, unless both are zero.
-pub fn common_factor(a: Integer, b: Integer) -> Integer {
-  a.magnitude.gcd(b.magnitude).to_integer()
+pub spec fn divides(factor: Int, number: Int) -> Bool {
+  if factor == 0 { number == 0 } else { number % factor == 0 }
 }
 
+// Returns the greatest common factor, which is positive unless both are zero. This is Euclid's
+// algorithm, in place of the library's `gcd`, whose result isn't proved.
+pub fn common_factor(take a: Integer, b: Integer) -> Integer {
+  claim result.value() >= 0
+  claim divides(result.value(), (old a).value()) and divides(result.value(), b.value())
+
+  var larger = b.magnitude, smaller = a.magnitude
+  while larger.div_rem(smaller) is some(division) {
+    invariant every factor: Factor {
+      if divides(factor.value, larger.value()) and divides(factor.value, smaller.value()) {
+        divides(factor.value, (old a).value()) and divides(factor.value, b.value())
+      }
+    }
+
+    larger = replace(edit smaller, division.remainder)
+  }
+
+  prove divides(Factor { value: larger.value() }.value, (old a).value())
+  larger.to_integer()
+}
+
+spec data Factor { value: Int }
+
 pub fn divide_exactly(number: Integer, factor: Integer) -> Integer {
-  claim result.value() * factor.value() == number.value() and factor.value() != 0
+  proved require factor.value() > 0 and divides(factor.value(), number.value())
+  claim never panics except ["deep recursion"]
+  claim result.value() * factor.value() == number.value()
 
   division = number.div_rem_truncated(factor) else panic("the factor is zero")
   if not division.remainder.is_zero() { panic("the factor doesn't divide the number") }

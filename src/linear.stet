@@ -2,6 +2,7 @@
 // of whole numbers of any size, and `size` says how many of its entries count.
 
 pub spec data Vector { entries: List<Int> }
+pub spec data Matrix { rows: List<List<Int>> }
 
 pub spec fn entry(vector: [Int], at: Int) -> Int { vector.get(at) else 0 }
 

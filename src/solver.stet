@@ -69,7 +69,7 @@ pub fn solve(rig: Rig) -> Balanced {
 
   horse_rope = rig.ropes.find_where(rope => rope.route.has(horse)) else panic("no horse")
   var solutions = Solutions(rig.ropes.size)
-  for equation in equations { solutions.narrow(equation, horse_rope) }
+  for equation in equations { solutions.narrow(equation.net_strands, horse_rope) }
   taut = only_taut_solution(rig, fixed_starts, solutions)
     else fail blame.explain(rig, fixed_starts, equations, solutions, horse_rope)
 
