@@ -1,10 +1,10 @@
 // Finds the tension in each rope, and the order of the bodies along the line of the pull.
 import big { Integer }
-import graph
 import ./balance { Balanced, Proposal }
 import ./blame
 import ./elimination { Solutions }
 import ./equations { block_equations, fixed_start, side_at }
+import ./ordering
 import ./refusal { Refusal }
 import ./rig { Rig, Side, horse, log }
 
@@ -33,29 +33,34 @@ fn only_taut_solution(rig: Rig, fixed_starts: [Side?], solutions: Solutions) -> 
   taut
 }
 
-// Gives each body a place, so that every strand runs the way that it pulls.
-fn order_bodies(rig: Rig, starts: [Side]) -> List<Int> {
-  var front_and_back = List<(Size, Size)>()
+// For each body, those that a strand on it leads back to.
+fn bodies_behind(rig: Rig, starts: [Side]) -> List<List<Size>> {
+  require rig.ropes.all(rope => rope.route.all(stop => stop < rig.bodies.size))
+  claim result.size == rig.bodies.size
+  claim every others in result {
+    every other in others { other < rig.bodies.size }
+  }
+
+  var behind = List.filled(rig.bodies.size, List<Size>())
   for index, rope in rig.ropes {
     for at in 1..rope.route.size {
       (from, to) = (rope.route[at - 1], rope.route[at])
-      front_and_back.push(
-        if side_at(starts[index], at) == :ahead { (from, to) } else { (to, from) }
-      )
+      (front, back) = if side_at(starts[index], at) == :ahead { (from, to) } else { (to, from) }
+      behind[front].push(back)
     }
   }
 
+  behind
+}
+
+// Gives each body a place, so that every strand runs the way that it pulls.
+fn order_bodies(rig: Rig, starts: [Side]) -> List<Int> {
   // Starting from the blocks keeps those that don't depend on each other in their listed order.
   var bodies = List.filled_by(rig.bodies.size, body => Size(body))
   bodies.sort_by(body => rig.bodies[body].kind != :block)
-  match graph.dependency_order(bodies, front_and_back) {
-    :sorted(order) => {
-      var places = List.filled(bodies.size, 0)
-      for place, body in order { places[body] = place }
-      places
-    }
+  ordering.places_for(bodies_behind(rig, starts), bodies) catch cycle {
     // Only a block has strands on both sides, so a cycle has nothing else in it.
-    :cycle(blocks) => fail Refusal.no_place(rig.bodies[blocks[0]].name, rig.bodies[blocks[1]].name)
+    fail Refusal.no_place(rig.bodies[cycle.body].name, rig.bodies[cycle.other].name)
   }
 }
 
