@@ -18,6 +18,36 @@ pub data Rig { title: Text, bodies: List<Body>, ropes: List<Rope> }
 pub const log = 0
 pub const horse = 1
 
+pub spec fn lists_log_and_horse(bodies: [Body]) -> Bool {
+  bodies.size > horse
+    and bodies[log].kind == :log
+    and bodies[horse].kind == :horse
+    and every body in horse + 1..bodies.size { bodies[body].kind is :block | :anchor(_) }
+}
+
+// A route has two ends, and the horse can only be at the last.
+pub spec fn is_route(route: [Size], body_count: Int) -> Bool {
+  route.size >= 2
+    and (every stop in route { stop < body_count })
+    and every at in 0..route.size - 1 { route[at] != horse }
+}
+
+pub spec fn shares_no_horse(ropes: [Rope]) -> Bool {
+  every a in 0..ropes.size {
+    every b in 0..a {
+      not (ropes[a].route.has(horse) and ropes[b].route.has(horse))
+    }
+  }
+}
+
+// What the solver relies on, and every rig that's read from a file is proved to have.
+pub spec fn Rig.is_well_formed(self) -> Bool {
+  lists_log_and_horse(@bodies)
+    and (every rope in @ropes { is_route(rope.route, @bodies.size) })
+    and (any rope in @ropes { rope.route.has(horse) })
+    and shares_no_horse(@ropes)
+}
+
 pub fn Side.opposite(self) -> Side {
   if self == :ahead { :behind } else { :ahead }
 }

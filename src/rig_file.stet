@@ -1,6 +1,6 @@
 // Reads the text in which a logger lists a rig. README.md describes it.
 import unicode
-import ./rig { Body, Kind, Rig, Rope, horse }
+import ./rig { Body, Kind, Rig, Rope, horse, is_route, lists_log_and_horse }
 
 // `line` is none for a mistake in the file as a whole.
 pub data Mistake { line: Int?, message: Text }
@@ -9,6 +9,7 @@ const default_title = "Pulley rigging"
 
 // A rope whose stops are still names, since they may be listed further down.
 type ListedRope { line: Int, name: Text, stops: List<Text> }
+  claim @stops.size >= 2
 
 type Listing {
   title: Text? = none,
@@ -18,6 +19,8 @@ type Listing {
   ropes: List<ListedRope> = [],
   rope_keys: Set<Text> = Set(),
 }
+  claim @body_lines.size == @bodies.size
+  claim every _, body in @body_by_key { body < @bodies.size }
 
 fn single_spaced(text: Str) -> Text { unicode.words(text).join(" ") }
 
@@ -32,6 +35,8 @@ fn read_name(text: Str, line: Int) -> Text {
 }
 
 fn Listing.add_body(edit self, take name: Text, kind: Kind, line: Int?) {
+  claim if succeeds { @bodies == old @bodies + [Body { name: old name, kind }] }
+
   key = unicode.name_key(name)
   if @body_by_key.has(key) {
     fail Mistake { line, message: "the name '{name}' is already taken" }
@@ -70,6 +75,8 @@ fn Listing.add_rope(edit self, text: Str, line: Int) {
 }
 
 fn Listing.add_line(edit self, raw: Str, line: Int) {
+  claim if succeeds and lists_log_and_horse(old @bodies) { lists_log_and_horse(@bodies) }
+
   text = single_spaced(raw)
   if text.is_empty() or text.starts_with("#") { return }
   if text.chars.any(char => char.is_unsafe_to_print()) {
@@ -95,6 +102,8 @@ fn Listing.add_line(edit self, raw: Str, line: Int) {
 }
 
 fn Listing.route_of(self, rope: ListedRope) -> List<Size> {
+  claim if succeeds { is_route(result, @bodies.size) }
+
   line = rope.line
   var route = List<Size>()
   for at, stop in rope.stops {
@@ -115,8 +124,13 @@ fn Listing.route_of(self, rope: ListedRope) -> List<Size> {
 }
 
 fn Listing.finish(self) -> Rig {
+  claim if succeeds and lists_log_and_horse(@bodies) { result.is_well_formed() }
+
   var ropes = List<Rope>(), reached = Set<Size>()
   for listed in @ropes {
+    invariant reached.has(horse) == any rope in ropes { rope.route.has(horse) }
+    invariant rig.shares_no_horse(ropes)
+
     route = @route_of(listed)
     if route.has(horse) and reached.has(horse) {
       fail Mistake { line: listed.line, message: "the horse already pulls another rope" }
@@ -141,6 +155,9 @@ fn Listing.finish(self) -> Rig {
 }
 
 pub fn parse(bytes: [u8]) -> Rig {
+  claim if succeeds { result.is_well_formed() }
+  claim never panics
+
   text = bytes.utf8() else fail Mistake { line: none, message: "the file isn't UTF-8 text" }
   var listing = Listing {}
   listing.add_body("log", :log, none)

@@ -64,8 +64,8 @@ fn order_bodies(rig: Rig, starts: [Side]) -> List<Int> {
   }
 }
 
-// `rig` has to be one that `rig_file.parse` could return.
 pub fn solve(rig: Rig) -> Balanced {
+  proved require rig.is_well_formed()
   claim if succeeds { result.proposal.rig == rig }
 
   var fixed_starts = List<Side?>()
