@@ -37,7 +37,7 @@ pub spec fn is_balanced(answer: Answer) -> Bool {
 }
 
 // Every strand has some length, and the two strands at a wheel leave it on the same side.
-spec fn is_reeved(places: [Int], route: [Size]) -> Bool {
+pub spec fn is_reeved(places: [Int], route: [Size]) -> Bool {
   (every stop in route { stop < places.size })
     and (every at in 1..route.size { places[route[at - 1]] != places[route[at]] })
     and every at in 2..route.size {
@@ -46,7 +46,7 @@ spec fn is_reeved(places: [Int], route: [Size]) -> Bool {
 }
 
 // The rule for one body, given the total force toward each side.
-spec fn is_steady(kind: Kind, behind: Int, ahead: Int) -> Bool {
+pub spec fn is_steady(kind: Kind, behind: Int, ahead: Int) -> Bool {
   match kind {
     :block => behind == ahead
     :log => behind == 0 and ahead > 0
@@ -63,7 +63,7 @@ spec fn pulls(places: [Int], near: Size, far: Size, body: Int, side: Side) -> In
 }
 
 // How many of a route's strands pull `body` toward `side`.
-spec fn strand_count(places: [Int], route: [Size], body: Int, side: Side) -> Int {
+pub spec fn strand_count(places: [Int], route: [Size], body: Int, side: Side) -> Int {
   claim 0 <= result <= 2 * route.size
 
   if route.size < 2 { return 0 }
@@ -75,13 +75,13 @@ spec fn strand_count(places: [Int], route: [Size], body: Int, side: Side) -> Int
 }
 
 // The force on `body` toward `side` from the first `count` ropes.
-spec fn Answer.force_of_first(self, count: Int, body: Int, side: Side) -> Int {
+pub spec fn Answer.force_of_first(self, count: Int, body: Int, side: Side) -> Int {
   if count <= 0 or count > @rig.ropes.size or count > @tensions.size { return 0 }
   @force_of_first(count - 1, body, side)
     + @tensions[count - 1] * strand_count(@places, @rig.ropes[count - 1].route, body, side)
 }
 
-spec fn Answer.force(self, body: Int, side: Side) -> Int {
+pub spec fn Answer.force(self, body: Int, side: Side) -> Int {
   @force_of_first(@rig.ropes.size, body, side)
 }
 

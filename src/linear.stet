@@ -58,6 +58,13 @@ pub proof fn dot_of_multiple(
   if size > 0 { dot_of_multiple(row, a, a_factor, b, b_factor, size - 1) }
 }
 
+pub proof fn same_products(a: [Int], b: [Int], c: [Int], d: [Int], size: Int) {
+  require every at in 0..size { entry(a, at) * entry(b, at) == entry(c, at) * entry(d, at) }
+  claim dot(a, b, size) == dot(c, d, size)
+
+  if size > 0 { same_products(a, b, c, d, size - 1) }
+}
+
 // How far the furthest entry is from zero.
 pub spec fn largest_size(vector: [Int], size: Int) -> Int {
   claim result >= 0 and every at in 0..size { -result <= entry(vector, at) <= result }

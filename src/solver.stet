@@ -1,12 +1,18 @@
 // Finds the tension in each rope, and the order of the bodies along the line of the pull.
+part proofs/directions
+
 import big { Integer }
-import ./balance { Balanced, Proposal }
+import ./balance { Answer, Balanced, Proposal, is_balanced, is_reeved, is_steady, strand_count }
 import ./blame
-import ./elimination { Solutions }
-import ./equations { block_equations, fixed_start, side_at }
+import ./elimination { Solutions, as_row, meets }
+import ./equations {
+  Equation, are_block_equations, block_equations, fixed_start, guessed_start, may_start, net_count,
+  side_at,
+}
+import ./linear { dot, entry }
 import ./ordering
 import ./refusal { Refusal }
-import ./rig { Rig, Side, horse, log }
+import ./rig { Rig, Rope, Side, horse, log, strand_side }
 
 // The tension in each rope, and the side on which it leaves its tied end.
 data Taut { tensions: List<Integer>, starts: List<Side> }

@@ -1,0 +1,291 @@
+// Ties the equations, which go by the way that each rope starts, to a balance, which goes by where
+// the bodies stand.
+part of solver
+
+// The strands run by turns toward `start` and away from it.
+spec fn runs_from(places: [Int], route: [Size], start: Side) -> Bool {
+  (every stop in route { stop < places.size }) and every at in 1..route.size {
+    (from, to) = (entry(places, route[at - 1]), entry(places, route[at]))
+    if (at % 2 == 1) == (start == :ahead) { from < to } else { to < from }
+  }
+}
+
+proof fn reeved_rope_alternates(answer: Answer, rope: Size) {
+  require answer.rig.is_well_formed(), rope < answer.rig.ropes.size
+  require is_reeved(answer.places, answer.rig.ropes[rope].route)
+  claim runs_from(answer.places, answer.rig.ropes[rope].route, answer.start(rope))
+
+  route = answer.rig.ropes[rope].route
+  prove every at in 1..route.size {
+    (answer.places[route[at - 1]] < answer.places[route[at]])
+      == ((at % 2 == 1) == (answer.start(rope) == :ahead))
+  } by {
+    strands_alternate(answer.places, route, at)
+  }
+}
+
+proof fn strands_alternate(places: [Int], route: [Size], at: Int) {
+  require is_reeved(places, route), 1 <= at < route.size
+  claim (places[route[at - 1]] < places[route[at]])
+    == ((at % 2 == 1) == (places[route[0]] < places[route[1]]))
+
+  if at > 1 { strands_alternate(places, route, at - 1) }
+}
+
+proof fn net_count_is_net_strands(
+  places: [Int],
+  rope: Rope,
+  start: Side,
+  guess: Side,
+  body: Int,
+  strands: Int,
+) {
+  require runs_from(places, rope.route, start), 0 <= strands < rope.route.size
+  claim strand_count(places, rope.route[..strands + 1], body, :ahead)
+      - strand_count(places, rope.route[..strands + 1], body, :behind)
+    == if start == guess {
+      net_count(rope, guess, body, strands)
+    } else {
+      -net_count(rope, guess, body, strands)
+    }
+
+  if strands > 0 {
+    net_count_is_net_strands(places, rope, start, guess, body, strands - 1)
+    prove rope.route[..strands + 1][..strands] == rope.route[..strands]
+  }
+}
+
+// Whether a rope that starts this way leaves `body` toward `side`, at one of its first stops.
+spec fn leaves_toward(rope: Rope, start: Side, body: Int, side: Side, stops: Int) -> Bool {
+  any at, stop in rope.route { at < stops and stop == body and side_at(start, at) == side }
+}
+
+proof fn strands_come_from_stops(
+  places: [Int],
+  rope: Rope,
+  start: Side,
+  body: Int,
+  side: Side,
+  stops: Int,
+) {
+  require runs_from(places, rope.route, start), 2 <= stops <= rope.route.size
+  claim (strand_count(places, rope.route[..stops], body, side) > 0)
+    == leaves_toward(rope, start, body, side, stops)
+
+  if stops > 2 {
+    strands_come_from_stops(places, rope, start, body, side, stops - 1)
+  }
+
+  prove rope.route[..stops][..stops - 1] == rope.route[..stops - 1]
+}
+
+// Every rope is taut and turns back at each wheel, though the blocks may not balance.
+spec fn is_taut_and_reeved(answer: Answer) -> Bool {
+  answer.rig.is_well_formed()
+    and answer.places.size == answer.rig.bodies.size
+    and answer.tensions.size == answer.rig.ropes.size
+    and (every tension in answer.tensions { tension > 0 })
+    and every index, rope in answer.rig.ropes {
+      runs_from(answer.places, rope.route, answer.start(index))
+    }
+}
+
+proof fn balance_is_taut_and_reeved(answer: Answer) {
+  require answer.rig.is_well_formed(), is_balanced(answer)
+  claim is_taut_and_reeved(answer)
+
+  prove every index, rope in answer.rig.ropes {
+    runs_from(answer.places, rope.route, answer.start(index))
+  } by {
+    reeved_rope_alternates(answer, index)
+  }
+}
+
+proof fn force_comes_from_stops(answer: Answer, body: Int, side: Side) {
+  require is_taut_and_reeved(answer)
+  claim answer.force(body, side) >= 0
+  claim (answer.force(body, side) > 0) == any index, rope in answer.rig.ropes {
+    leaves_toward(rope, answer.start(index), body, side, rope.route.size)
+  }
+
+  balance.force_needs_strand(answer, body, side, answer.rig.ropes.size)
+  prove every index, rope in answer.rig.ropes {
+    (strand_count(answer.places, rope.route, body, side) > 0)
+      == leaves_toward(rope, answer.start(index), body, side, rope.route.size)
+  } by {
+    strands_come_from_stops(answer.places, rope, answer.start(index), body, side, rope.route.size)
+    prove rope.route[..rope.route.size] == rope.route
+  }
+}
+
+spec fn starts_rightly(answer: Answer) -> Bool {
+  every index, rope in answer.rig.ropes { may_start(answer.rig, rope, answer.start(index)) }
+}
+
+spec fn reaches_log(rig: Rig) -> Bool {
+  any rope in rig.ropes { rope.route.has(log) }
+}
+
+proof fn balance_starts_rightly(answer: Answer) {
+  require answer.rig.is_well_formed(), is_balanced(answer)
+  claim starts_rightly(answer) and reaches_log(answer.rig)
+
+  balance_is_taut_and_reeved(answer)
+  force_comes_from_stops(answer, log, :ahead)
+  prove every index, rope in answer.rig.ropes {
+    may_start(answer.rig, rope, answer.start(index))
+  } by {
+    prove every at, stop in rope.route {
+      if strand_side(answer.rig.bodies[stop].kind) is some(side) {
+        side == side_at(answer.start(index), at)
+      }
+    } by {
+      side = side_at(answer.start(index), at)
+      force_comes_from_stops(answer, stop, side)
+      prove leaves_toward(rope, answer.start(index), stop, side, rope.route.size)
+      prove answer.force(stop, side) > 0
+    }
+  }
+}
+
+// The converse: the log, the horse and the anchors ask for no more than that.
+proof fn right_starts_balance(answer: Answer) {
+  require is_taut_and_reeved(answer), starts_rightly(answer), reaches_log(answer.rig)
+  require answer.cancels(answer.tensions)
+  claim is_balanced(answer)
+
+  prove every rope in answer.rig.ropes { is_reeved(answer.places, rope.route) }
+  prove every body in 0..answer.rig.bodies.size {
+    is_steady(answer.rig.bodies[body].kind, answer.force(body, :behind), answer.force(body, :ahead))
+  } by {
+    body_is_steady(answer, body)
+  }
+}
+
+proof fn body_is_steady(answer: Answer, body: Size) {
+  require is_taut_and_reeved(answer), starts_rightly(answer), reaches_log(answer.rig)
+  require answer.cancels(answer.tensions), body < answer.rig.bodies.size
+  claim is_steady(
+    answer.rig.bodies[body].kind,
+    answer.force(body, :behind),
+    answer.force(body, :ahead),
+  )
+
+  kind = answer.rig.bodies[body].kind
+  if kind == :block {
+    balance.net_force_is_dot(answer, body, answer.rig.ropes.size)
+    return
+  }
+
+  force_comes_from_stops(answer, body, :ahead)
+  force_comes_from_stops(answer, body, :behind)
+  if strand_side(kind) is some(side) { prove answer.force(body, side.opposite()) == 0 }
+  if kind == :horse {
+    prove answer.force(body, :ahead) == 0 or answer.force(body, :behind) == 0
+  }
+
+  if answer.rig.ropes.find_where(rope => rope.route.has(body)) is some(index) {
+    rope = answer.rig.ropes[index]
+    if rope.route.find(body) is some(at) {
+      prove leaves_toward(
+        rope,
+        answer.start(index),
+        body,
+        side_at(answer.start(index), at),
+        rope.route.size,
+      )
+    }
+  }
+}
+
+// Turns the sign of each rope that starts the other way from the guess.
+spec fn signed(answer: Answer, fixed_starts: [Side?], tensions: [Int]) -> [Int] {
+  claim every rope in 0..answer.rig.ropes.size {
+    entry(result, rope)
+      == if answer.start(rope) == guessed_start(fixed_starts, rope) {
+        entry(tensions, rope)
+      } else {
+        -entry(tensions, rope)
+      }
+  }
+
+  range_list(0, answer.rig.ropes.size).map(rope => {
+    if answer.start(rope) == guessed_start(fixed_starts, rope) {
+      entry(tensions, rope)
+    } else {
+      -entry(tensions, rope)
+    }
+  })
+}
+
+spec fn rows_of(equations: [Equation], rope_count: Size) -> [List<Int>] {
+  equations.map(equation => as_row(equation.net_strands, rope_count))
+}
+
+// Tensions cancel on every block just if, with those signs, they meet the equations.
+proof fn canceling_is_meeting(
+  answer: Answer,
+  fixed_starts: [Side?],
+  equations: [Equation],
+  tensions: [Int],
+  vector: [Int],
+) {
+  require is_taut_and_reeved(answer), are_block_equations(equations, answer.rig, fixed_starts)
+  require every rope in 0..answer.rig.ropes.size {
+    entry(vector, rope) == entry(signed(answer, fixed_starts, tensions), rope)
+  }
+
+  claim answer.cancels(tensions)
+    == meets(vector, rows_of(equations, answer.rig.ropes.size), answer.rig.ropes.size)
+
+  size = answer.rig.ropes.size
+  prove every at, equation in equations {
+    dot(answer.net_strands(equation.block), tensions, size)
+      == dot(rows_of(equations, size)[at], vector, size)
+  } by {
+    row = as_row(equation.net_strands, size)
+    prove every index, rope in answer.rig.ropes {
+      entry(answer.net_strands(equation.block), index) * entry(tensions, index)
+        == entry(row, index) * entry(vector, index)
+    } by {
+      guess = guessed_start(fixed_starts, index)
+      net_count_is_net_strands(
+        answer.places,
+        rope,
+        answer.start(index),
+        guess,
+        equation.block,
+        rope.route.size - 1,
+      )
+      prove rope.route[..rope.route.size] == rope.route
+      prove entry(row, index) == net_count(rope, guess, equation.block, rope.route.size - 1)
+    }
+
+    linear.same_products(answer.net_strands(equation.block), tensions, row, vector, size)
+  }
+}
+
+// The equations say all that there is to a balance, once each rope starts the right way.
+pub proof fn balancing_is_meeting(answer: Answer, fixed_starts: [Side?], equations: [Equation]) {
+  require is_taut_and_reeved(answer), are_block_equations(equations, answer.rig, fixed_starts)
+
+  spec size = answer.rig.ropes.size
+  claim is_balanced(answer)
+    == (starts_rightly(answer)
+      and reaches_log(answer.rig)
+      and meets(signed(answer, fixed_starts, answer.tensions), rows_of(equations, size), size))
+
+  canceling_is_meeting(
+    answer,
+    fixed_starts,
+    equations,
+    answer.tensions,
+    signed(answer, fixed_starts, answer.tensions),
+  )
+  if is_balanced(answer) {
+    balance_starts_rightly(answer)
+    balance.balance_cancels(answer)
+  } else if starts_rightly(answer) and reaches_log(answer.rig) and answer.cancels(answer.tensions) {
+    right_starts_balance(answer)
+  }
+}
