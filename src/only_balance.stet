@@ -27,6 +27,10 @@ pub spec fn is_only_balance(answer: Answer) -> Bool {
   }
 }
 
+pub spec fn has_single_balance(rig: Rig) -> Bool {
+  any answer: Answer { answer.rig == rig and is_only_balance(answer) }
+}
+
 // For each rope, how many more of its strands pull `body` ahead than behind.
 pub spec fn Answer.net_strands(self, body: Int) -> [Int] {
   @rig.ropes.map(rope => {

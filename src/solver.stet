@@ -1,15 +1,18 @@
 // Finds the tension in each rope, and the order of the bodies along the line of the pull.
-part proofs/directions
+part proofs/directions, proofs/solver
 
 import big { Integer }
-import ./balance { Answer, Balanced, Proposal, is_balanced, is_reeved, is_steady, strand_count }
-import ./blame
-import ./elimination { Solutions, as_row, meets }
-import ./equations {
-  Equation, are_block_equations, block_equations, fixed_start, guessed_start, may_start, net_count,
-  side_at,
+import ./balance {
+  Answer, Balanced, Proposal, has_single_balance, is_balanced, is_only_balance, is_reeved,
+  is_steady, strand_count,
 }
-import ./linear { dot, entry }
+import ./blame
+import ./elimination { Solutions, Tensions, as_row, as_vector, meets, tension_of }
+import ./equations {
+  Equation, are_block_equations, block_equations, fixed_start, guessed_start, is_fixed_start,
+  may_start, net_count, side_at,
+}
+import ./linear { Matrix, Vector, dot, entry }
 import ./ordering
 import ./refusal { Refusal }
 import ./rig { Rig, Rope, Side, horse, log, strand_side }
@@ -17,18 +20,48 @@ import ./rig { Rig, Rope, Side, horse, log, strand_side }
 // The tension in each rope, and the side on which it leaves its tied end.
 data Taut { tensions: List<Integer>, starts: List<Side> }
 
-// Returns none unless there's just one solution, apart from its scale, and it pulls the log with
-// every rope taut.
-fn only_taut_solution(rig: Rig, fixed_starts: [Side?], solutions: Solutions) -> Taut? {
-  if solutions.free.size != 1 { return none }
-  found = solutions.free.value_at(0)
+fn fixed_starts_of(rig: Rig) -> List<Side?> {
+  proved require rig.is_well_formed()
+  claim if succeeds { are_fixed_starts(rig, result) }
+  claim if fails {
+    any rope in rig.ropes {
+      not may_start(rig, rope, :ahead) and not may_start(rig, rope, :behind)
+    }
+  }
 
-  // The equations hold with every sign reversed too, so go by a rope whose direction is known.
-  log_rope = try rig.ropes.find_where(rope => rope.route.has(log))
-  is_mirrored = (try found.get(log_rope)).negative
+  var fixed_starts = List<Side?>()
+  for rope in rig.ropes { fixed_starts.push(fixed_start(rig, rope)) }
+  fixed_starts
+}
+
+fn solve_equations(equations: [Equation], rope_count: Size, horse_rope: Size) -> Solutions {
+  claim result.rope_count == rope_count and result.solves(rows_of(equations, rope_count))
+
+  var solutions = Solutions(rope_count)
+  for at, equation in equations {
+    invariant solutions.rope_count == rope_count
+    invariant solutions.solves(Matrix { rows: rows_of(equations[..at], rope_count) }.rows)
+
+    solutions.narrow(equation.net_strands, horse_rope)
+    prove rows_of(equations[..at + 1], rope_count)
+      == rows_of(equations[..at], rope_count) + [as_row(equation.net_strands, rope_count)]
+  }
+
+  solutions
+}
+
+// Reads each rope's direction off the sign of its tension. Returns none if a rope would be slack,
+// or would have to run the other way from its fixed start.
+fn as_taut(found: Tensions, is_mirrored: Bool, fixed_starts: [Side?]) -> Taut? {
+  claim (result is not none) == can_be_taut(found, is_mirrored, fixed_starts)
+  claim if result is some(taut) {
+    taut.follows(found, is_mirrored, fixed_starts, fixed_starts.size)
+  }
 
   var taut = Taut { tensions: [], starts: [] }
   for rope, fixed in fixed_starts {
+    invariant taut.follows(found, is_mirrored, fixed_starts, rope)
+
     tension = try found.get(rope)
     is_reversed = tension.negative != is_mirrored
     if tension.is_zero() or (is_reversed and fixed is not none) { return none }
@@ -39,20 +72,61 @@ fn only_taut_solution(rig: Rig, fixed_starts: [Side?], solutions: Solutions) -> 
   taut
 }
 
+// Returns none unless there's just one solution, apart from its scale, and it pulls the log with
+// every rope taut.
+fn only_taut_solution(rig: Rig, fixed_starts: [Side?], solutions: Solutions) -> Taut? {
+  proved require rig.is_well_formed() and are_fixed_starts(rig, fixed_starts)
+  claim (result is not none) == has_taut_way(rig, fixed_starts, solutions)
+  claim if result is some(taut) { taut.is_only_way(rig, fixed_starts, solutions) }
+
+  if solutions.free.size != 1 { return none }
+  found = solutions.free.value_at(0)
+
+  // The equations hold with every sign reversed too, so go by a rope whose direction is known.
+  log_rope = try rig.ropes.find_where(rope => rope.route.has(log))
+  proof log_fixes_start(rig, fixed_starts, log_rope)
+  is_mirrored = (try found.get(log_rope)).negative
+  as_taut(found, is_mirrored, fixed_starts)
+}
+
 // For each body, those that a strand on it leads back to.
 fn bodies_behind(rig: Rig, starts: [Side]) -> List<List<Size>> {
-  require rig.ropes.all(rope => rope.route.all(stop => stop < rig.bodies.size))
+  proved require rig.is_well_formed() and starts.size == rig.ropes.size
   claim result.size == rig.bodies.size
   claim every others in result {
     every other in others { other < rig.bodies.size }
   }
 
+  claim every places: Vector {
+    ordering.is_in_order(places.entries, result)
+      == suits_ropes(places.entries, rig, starts, rig.ropes.size)
+  }
+
   var behind = List.filled(rig.bodies.size, List<Size>())
   for index, rope in rig.ropes {
+    invariant every places: Vector {
+      ordering.is_in_order(places.entries, behind)
+        == suits_ropes(places.entries, rig, starts, index)
+    }
+
     for at in 1..rope.route.size {
+      invariant every places: Vector {
+        ordering.is_in_order(places.entries, behind)
+          == (suits_ropes(places.entries, rig, starts, index)
+            and alternates(places.entries, rope.route, starts[index], at))
+      }
+
       (from, to) = (rope.route[at - 1], rope.route[at])
       (front, back) = if side_at(starts[index], at) == :ahead { (from, to) } else { (to, from) }
+      spec before = behind
       behind[front].push(back)
+      prove every places: Vector {
+        ordering.is_in_order(places.entries, behind)
+          == (ordering.is_in_order(places.entries, before)
+            and entry(places.entries, back) < entry(places.entries, front))
+      } by {
+        one_more_behind(places.entries, before, behind, front, back)
+      }
     }
   }
 
@@ -61,30 +135,57 @@ fn bodies_behind(rig: Rig, starts: [Side]) -> List<List<Size>> {
 
 // Gives each body a place, so that every strand runs the way that it pulls.
 fn order_bodies(rig: Rig, starts: [Side]) -> List<Int> {
+  proved require rig.is_well_formed() and starts.size == rig.ropes.size
+  claim if succeeds {
+    result.size == rig.bodies.size and suits_ropes(result, rig, starts, rig.ropes.size)
+  }
+
+  claim every places: Vector {
+    if suits_ropes(places.entries, rig, starts, rig.ropes.size) { succeeds }
+  }
+
   // Starting from the blocks keeps those that don't depend on each other in their listed order.
   var bodies = List.filled_by(rig.bodies.size, body => Size(body))
   bodies.sort_by(body => rig.bodies[body].kind != :block)
-  ordering.places_for(bodies_behind(rig, starts), bodies) catch cycle {
+  behind = bodies_behind(rig, starts)
+  places = ordering.places_for(behind, bodies) catch cycle {
     // Only a block has strands on both sides, so a cycle has nothing else in it.
     fail Refusal.no_place(rig.bodies[cycle.body].name, rig.bodies[cycle.other].name)
   }
+
+  prove suits_ropes(Vector { entries: places }.entries, rig, starts, rig.ropes.size)
+  places
 }
 
 pub fn solve(rig: Rig) -> Balanced {
   proved require rig.is_well_formed()
-  claim if succeeds { result.proposal.rig == rig }
 
-  var fixed_starts = List<Side?>()
-  for rope in rig.ropes { fixed_starts.push(fixed_start(rig, rope)) }
+  // The answer is this rig's only balance, and its ropes let the log move.
+  claim if succeeds {
+    result.proposal.rig == rig and is_only_balance(result.proposal.exact())
+  }
+
+  claim if succeeds { result.proposal.exact().can_move() }
+
+  // A rig that has just one balance is never refused.
+  claim if has_single_balance(rig) { succeeds }
+
+  fixed_starts = fixed_starts_of(rig) catch refusal {
+    proof wrong_side_cannot_balance(rig)
+    fail refusal
+  }
+
   equations = block_equations(rig, fixed_starts)
-
   horse_rope = rig.ropes.find_where(rope => rope.route.has(horse)) else panic("no horse")
-  var solutions = Solutions(rig.ropes.size)
-  for equation in equations { solutions.narrow(equation.net_strands, horse_rope) }
+  solutions = solve_equations(equations, rig.ropes.size, horse_rope)
+  proof single_balance_is_found(rig, fixed_starts, equations, solutions)
   taut = only_taut_solution(rig, fixed_starts, solutions)
     else fail blame.explain(rig, fixed_starts, equations, solutions, horse_rope)
 
-  places = order_bodies(rig, taut.starts)
-  Balanced.check(Proposal { rig, places, tensions: taut.tensions })
-    else panic("the solver's answer doesn't balance")
+  proof balance_suits_ropes(rig, fixed_starts, equations, solutions, taut)
+  spec found = taut
+  proposal = Proposal { rig, places: order_bodies(rig, taut.starts), tensions: taut.tensions }
+  proof found_balance_is_only(proposal.exact(), fixed_starts, equations, solutions, found)
+  proof balance.only_balance_can_move(proposal.exact())
+  Balanced.check(proposal) else panic("the solver's answer doesn't balance")
 }

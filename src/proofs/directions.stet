@@ -2,12 +2,16 @@
 // the bodies stand.
 part of solver
 
-// The strands run by turns toward `start` and away from it.
-spec fn runs_from(places: [Int], route: [Size], start: Side) -> Bool {
-  (every stop in route { stop < places.size }) and every at in 1..route.size {
+// The strands between the first `stops` stops run by turns toward `start` and away from it.
+spec fn alternates(places: [Int], route: [Size], start: Side, stops: Int) -> Bool {
+  every at in 1..min(stops, route.size) {
     (from, to) = (entry(places, route[at - 1]), entry(places, route[at]))
     if (at % 2 == 1) == (start == :ahead) { from < to } else { to < from }
   }
+}
+
+spec fn runs_from(places: [Int], route: [Size], start: Side) -> Bool {
+  (every stop in route { stop < places.size }) and alternates(places, route, start, route.size)
 }
 
 proof fn reeved_rope_alternates(answer: Answer, rope: Size) {
@@ -266,7 +270,7 @@ proof fn canceling_is_meeting(
 }
 
 // The equations say all that there is to a balance, once each rope starts the right way.
-pub proof fn balancing_is_meeting(answer: Answer, fixed_starts: [Side?], equations: [Equation]) {
+proof fn balancing_is_meeting(answer: Answer, fixed_starts: [Side?], equations: [Equation]) {
   require is_taut_and_reeved(answer), are_block_equations(equations, answer.rig, fixed_starts)
 
   spec size = answer.rig.ropes.size

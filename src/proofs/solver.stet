@@ -1,0 +1,337 @@
+// Why the solver finds a rig's only balance, and refuses every other rig.
+part of solver
+
+spec fn are_fixed_starts(rig: Rig, fixed_starts: [Side?]) -> Bool {
+  fixed_starts.size == rig.ropes.size
+    and every index, rope in rig.ropes { is_fixed_start(rig, rope, fixed_starts[index]) }
+}
+
+// All that `solve` has worked out, once it has solved the equations.
+spec fn is_solved(
+  rig: Rig,
+  fixed_starts: [Side?],
+  equations: [Equation],
+  solutions: Solutions,
+) -> Bool {
+  rig.is_well_formed()
+    and are_fixed_starts(rig, fixed_starts)
+    and are_block_equations(equations, rig, fixed_starts)
+    and solutions.rope_count == rig.ropes.size
+    and solutions.solves(rows_of(equations, rig.ropes.size))
+}
+
+spec fn oriented(way: Tensions, is_mirrored: Bool, rope: Int) -> Int {
+  if is_mirrored { -tension_of(way, rope) } else { tension_of(way, rope) }
+}
+
+spec fn can_be_taut(way: Tensions, is_mirrored: Bool, fixed_starts: [Side?]) -> Bool {
+  every rope, fixed in fixed_starts {
+    oriented(way, is_mirrored, rope) > 0 or (oriented(way, is_mirrored, rope) < 0 and fixed is none)
+  }
+}
+
+// Its first `count` ropes have the tensions of `way`, with each sign turned into a direction.
+spec fn Taut.follows(
+  self,
+  way: Tensions,
+  is_mirrored: Bool,
+  fixed_starts: [Side?],
+  count: Int,
+) -> Bool {
+  @tensions.size == count
+    and @starts.size == count
+    and count <= fixed_starts.size
+    and every rope in 0..count {
+      tension = @tensions[rope].value()
+      tension > 0
+        and if @starts[rope] == guessed_start(fixed_starts, rope) {
+          oriented(way, is_mirrored, rope) == tension
+        } else {
+          oriented(way, is_mirrored, rope) == -tension and fixed_starts[rope] is none
+        }
+    }
+}
+
+spec fn has_taut_way(rig: Rig, fixed_starts: [Side?], solutions: Solutions) -> Bool {
+  reaches_log(rig)
+    and solutions.free.size == 1
+    and (can_be_taut(solutions.free.value_at(0), false, fixed_starts)
+      or can_be_taut(solutions.free.value_at(0), true, fixed_starts))
+}
+
+spec fn Taut.is_only_way(self, rig: Rig, fixed_starts: [Side?], solutions: Solutions) -> Bool {
+  reaches_log(rig)
+    and solutions.free.size == 1
+    and (@follows(solutions.free.value_at(0), false, fixed_starts, rig.ropes.size)
+      or @follows(solutions.free.value_at(0), true, fixed_starts, rig.ropes.size))
+}
+
+// The first `count` ropes run as `starts` says.
+spec fn suits_ropes(places: [Int], rig: Rig, starts: [Side], count: Int) -> Bool {
+  every index, rope in rig.ropes {
+    if index < count and index < starts.size {
+      alternates(places, rope.route, starts[index], rope.route.size)
+    }
+  }
+}
+
+proof fn one_more_behind(
+  places: [Int],
+  before: [List<Size>],
+  after: [List<Size>],
+  front: Size,
+  back: Size,
+) {
+  require front < before.size, after.size == before.size, after[front] == before[front] + [back]
+  require every body in 0..before.size { body == front or after[body] == before[body] }
+  claim ordering.is_in_order(places, after)
+    == (ordering.is_in_order(places, before) and entry(places, back) < entry(places, front))
+
+  prove after[front][before[front].size] == back
+  prove every at in 0..before[front].size { after[front][at] == before[front][at] }
+}
+
+proof fn log_fixes_start(rig: Rig, fixed_starts: [Side?], rope: Size) {
+  require rig.is_well_formed(), are_fixed_starts(rig, fixed_starts)
+  require rope < rig.ropes.size, rig.ropes[rope].route.has(log)
+  claim fixed_starts[rope] is not none
+}
+
+proof fn wrong_side_cannot_balance(rig: Rig) {
+  require rig.is_well_formed()
+  require any rope in rig.ropes {
+    not may_start(rig, rope, :ahead) and not may_start(rig, rope, :behind)
+  }
+
+  claim not has_single_balance(rig)
+
+  prove every answer: Answer {
+    if answer.rig == rig { not is_balanced(answer) }
+  } by {
+    if is_balanced(answer) { balance_starts_rightly(answer) }
+  }
+}
+
+// A balance is a solution, in which each rope that has a fixed start keeps to it.
+proof fn balance_is_solution(
+  answer: Answer,
+  fixed_starts: [Side?],
+  equations: [Equation],
+  solutions: Solutions,
+) {
+  require is_solved(answer.rig, fixed_starts, equations, solutions), is_balanced(answer)
+
+  spec size = answer.rig.ropes.size
+  claim is_taut_and_reeved(answer) and reaches_log(answer.rig) and size > 0
+  claim meets(signed(answer, fixed_starts, answer.tensions), rows_of(equations, size), size)
+  claim every rope, fixed in fixed_starts {
+    fixed is none or answer.start(rope) == guessed_start(fixed_starts, rope)
+  }
+
+  balance_is_taut_and_reeved(answer)
+  balancing_is_meeting(answer, fixed_starts, equations)
+}
+
+// If a rig has just one balance, each way that's left is a multiple of it.
+proof fn way_is_multiple(
+  answer: Answer,
+  fixed_starts: [Side?],
+  equations: [Equation],
+  solutions: Solutions,
+  own: Size,
+  way: Tensions,
+) {
+  require is_solved(answer.rig, fixed_starts, equations, solutions), is_only_balance(answer)
+  require solutions.free.get(own) is some(found) and identical(found, way)
+  claim every rope in 0..answer.rig.ropes.size { tension_of(way, rope) != 0 }
+  claim can_be_taut(way, false, fixed_starts) or can_be_taut(way, true, fixed_starts)
+
+  size = answer.rig.ropes.size
+  balance_is_solution(answer, fixed_starts, equations, solutions)
+  tensions = signed(answer, fixed_starts, as_vector(way, size))
+  canceling_is_meeting(answer, fixed_starts, equations, tensions, as_vector(way, size))
+  balance.only_multiples_cancel(answer, tensions)
+  prove own < size and entry(tensions, own) != 0
+  prove entry(tensions, 0) != 0
+  prove every rope in 0..size {
+    entry(tensions, rope) != 0 and (entry(tensions, rope) > 0) == (entry(tensions, 0) > 0)
+  } by {
+    same_sign(
+      entry(tensions, rope),
+      entry(answer.tensions, 0),
+      entry(tensions, 0),
+      entry(answer.tensions, rope),
+    )
+  }
+
+  prove can_be_taut(way, entry(tensions, 0) < 0, fixed_starts)
+}
+
+proof fn same_sign(a: Int, a_factor: Int, b: Int, b_factor: Int) {
+  require a * a_factor == b * b_factor, a_factor > 0, b_factor > 0
+  claim (a > 0) == (b > 0) and (a < 0) == (b < 0)
+}
+
+proof fn single_balance_is_found(
+  rig: Rig,
+  fixed_starts: [Side?],
+  equations: [Equation],
+  solutions: Solutions,
+) {
+  require is_solved(rig, fixed_starts, equations, solutions)
+  claim if has_single_balance(rig) { has_taut_way(rig, fixed_starts, solutions) }
+
+  prove every answer: Answer {
+    if answer.rig == rig and is_only_balance(answer) { has_taut_way(rig, fixed_starts, solutions) }
+  } by {
+    balance_is_solution(answer, fixed_starts, equations, solutions)
+
+    // With no free rope, the balance would load nothing.
+    vector = Vector { entries: signed(answer, fixed_starts, answer.tensions) }
+    prove entry(vector.entries, 0) != 0
+    prove not solutions.loads_no_free_rope(vector.entries)
+
+    // A way that loads every rope leaves no other free.
+    way_is_multiple(
+      answer,
+      fixed_starts,
+      equations,
+      solutions,
+      solutions.free.key_at(0),
+      solutions.free.value_at(0),
+    )
+    if solutions.free.size > 1 {
+      prove tension_of(solutions.free.value_at(1), solutions.free.key_at(1)) != 0
+      prove tension_of(solutions.free.value_at(0), solutions.free.key_at(1)) == 0
+    }
+  }
+}
+
+// Any balance is the one way that's left, so it has the same starts, and tensions in proportion.
+proof fn balance_is_taut_way(
+  answer: Answer,
+  fixed_starts: [Side?],
+  equations: [Equation],
+  solutions: Solutions,
+  taut: Taut,
+) {
+  require is_solved(answer.rig, fixed_starts, equations, solutions), is_balanced(answer)
+  require taut.is_only_way(answer.rig, fixed_starts, solutions)
+  claim every rope in 0..answer.rig.ropes.size {
+    answer.start(rope) == taut.starts[rope]
+      and taut.tensions[rope].value() * answer.tensions[0]
+        == answer.tensions[rope] * taut.tensions[0].value()
+  }
+
+  size = answer.rig.ropes.size
+  balance_is_solution(answer, fixed_starts, equations, solutions)
+  (own, way) = (solutions.free.key_at(0), solutions.free.value_at(0))
+  vector = signed(answer, fixed_starts, answer.tensions)
+  elimination.is_multiple_of_way(solutions, rows_of(equations, size), vector, own, way)
+
+  is_mirrored = not taut.follows(way, false, fixed_starts, size)
+  prove taut.follows(way, is_mirrored, fixed_starts, size)
+  log_rope = answer.rig.ropes.find_where(rope => rope.route.has(log)) else 0
+  log_fixes_start(answer.rig, fixed_starts, log_rope)
+  (ours, theirs) = (oriented(way, is_mirrored, log_rope), entry(vector, log_rope))
+  prove ours > 0 and theirs > 0
+  prove every rope in 0..size {
+    answer.start(rope) == taut.starts[rope]
+      and answer.tensions[rope] * ours == taut.tensions[rope].value() * theirs
+  } by {
+    in_proportion(
+      entry(vector, rope),
+      tension_of(way, rope),
+      theirs,
+      tension_of(way, log_rope),
+      entry(vector, own),
+      tension_of(way, own),
+    )
+    prove entry(vector, rope) * ours == oriented(way, is_mirrored, rope) * theirs
+    same_sign(entry(vector, rope), ours, oriented(way, is_mirrored, rope), theirs)
+  }
+
+  prove every rope in 0..size {
+    taut.tensions[rope].value() * answer.tensions[0]
+      == answer.tensions[rope] * taut.tensions[0].value()
+  } by {
+    in_proportion(
+      answer.tensions[rope],
+      taut.tensions[rope].value(),
+      answer.tensions[0],
+      taut.tensions[0].value(),
+      theirs,
+      ours,
+    )
+  }
+}
+
+// If a : b and c : d are both e : f, they're the same.
+proof fn in_proportion(a: Int, b: Int, c: Int, d: Int, e: Int, f: Int) {
+  require a * f == b * e, c * f == d * e, f != 0
+  claim a * d == b * c
+
+  prove (a * d - b * c) * f == 0
+}
+
+proof fn balance_suits_ropes(
+  rig: Rig,
+  fixed_starts: [Side?],
+  equations: [Equation],
+  solutions: Solutions,
+  taut: Taut,
+) {
+  require is_solved(rig, fixed_starts, equations, solutions),
+    taut.is_only_way(rig, fixed_starts, solutions)
+  claim every answer: Answer {
+    if answer.rig == rig and is_balanced(answer) {
+      suits_ropes(Vector { entries: answer.places }.entries, rig, taut.starts, rig.ropes.size)
+    }
+  } by {
+    balance_is_taut_and_reeved(answer)
+    balance_is_taut_way(answer, fixed_starts, equations, solutions, taut)
+  }
+}
+
+proof fn found_balance_is_only(
+  answer: Answer,
+  fixed_starts: [Side?],
+  equations: [Equation],
+  solutions: Solutions,
+  taut: Taut,
+) {
+  require is_solved(answer.rig, fixed_starts, equations, solutions),
+    taut.is_only_way(answer.rig, fixed_starts, solutions)
+  require answer.places.size == answer.rig.bodies.size,
+    suits_ropes(answer.places, answer.rig, taut.starts, answer.rig.ropes.size)
+  require answer.tensions == taut.tensions.map(tension => tension.value())
+  claim is_only_balance(answer)
+
+  size = answer.rig.ropes.size
+  prove every rope in 0..size { answer.start(rope) == taut.starts[rope] } by {
+    prove alternates(answer.places, answer.rig.ropes[rope].route, taut.starts[rope], 2)
+  }
+
+  prove is_taut_and_reeved(answer)
+  prove starts_rightly(answer)
+
+  way = solutions.free.value_at(0)
+  sign = if taut.follows(way, false, fixed_starts, size) { 1 } else { -1 }
+  vector = signed(answer, fixed_starts, answer.tensions)
+  prove every rope in 0..size {
+    entry(vector, rope) == entry(as_vector(way, size), rope) * sign
+  }
+
+  prove meets(as_vector(way, size), rows_of(equations, size), size)
+  prove every row in rows_of(equations, size) { dot(row, vector, size) == 0 } by {
+    linear.dot_of_multiple(row, vector, 1, as_vector(way, size), sign, size)
+  }
+
+  balancing_is_meeting(answer, fixed_starts, equations)
+
+  prove every other: Answer {
+    if other.rig == answer.rig and is_balanced(other) { balance.is_same_balance(answer, other) }
+  } by {
+    balance_is_taut_way(other, fixed_starts, equations, solutions, taut)
+  }
+}
