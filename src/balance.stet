@@ -5,7 +5,7 @@ part walk, only_balance
 import big { Integer }
 import ./fraction { Fraction }
 import ./linear { dot, dot_is_linear, entry, mix }
-import ./rig { Kind, Rig, Side, horse, log, strand_side }
+import ./rig { Kind, Rig, Side, horse, lists_log_and_horse, log, strand_side }
 
 // A body with a higher place stands further ahead. A rope with no friction has the same tension all
 // along it. Tensions are whole numbers of some small unit, so only their ratios matter.
@@ -89,6 +89,11 @@ pub spec fn Answer.force(self, body: Int, side: Side) -> Int {
 spec fn Answer.load(self, body: Int) -> Int { @force(body, :behind) + @force(body, :ahead) }
 
 fn has_every_part(rig: Rig) -> Bool {
+  claim result
+    == (lists_log_and_horse(rig.bodies) and every rope in rig.ropes {
+      every stop in rope.route { stop < rig.bodies.size }
+    })
+
   bodies = rig.bodies
   bodies.size > horse
     and bodies[log].kind == :log
@@ -159,6 +164,7 @@ fn holds_steady(kind: Kind, behind: Integer, ahead: Integer) -> Bool {
 }
 
 pub fn Balanced.check(take proposal: Proposal) -> Balanced? {
+  claim never panics
   claim (result is not none) == is_balanced((old proposal).exact())
   claim if result is some(balanced) { balanced.proposal == old proposal }
 

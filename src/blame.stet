@@ -4,7 +4,7 @@
 // doesn't show where it lies. Here we add the blocks one at a time, and name the first that can't
 // balance along with those before it.
 import ./elimination { Solutions }
-import ./equations { Equation }
+import ./equations { Equation, are_block_equations }
 import ./refusal { Refusal }
 import ./rig { Rig, Side, log }
 
@@ -12,9 +12,17 @@ import ./rig { Rig, Side, log }
 data Term { free_rope: Size, rises: Bool }
 
 // Ropes that have to be slack, or ropes of which one has to push if the others pull.
-type Fault = slack(List<Size>) | pushing(List<Size>)
+data Fault { kind: FaultKind, ropes: List<Size> }
+type FaultKind = slack | pushing
+
+spec fn Fault.fits(self, rope_count: Int) -> Bool {
+  @ropes.size > 0 and every rope in @ropes { rope < rope_count }
+}
 
 fn is_one_sided(equation: Equation, fixed_starts: [Side?]) -> Bool {
+  proved require every rope, _ in equation.net_strands { rope < fixed_starts.size }
+  claim never panics
+
   nets = equation.net_strands
   if nets.size <= 1 { return nets.size == 1 }
   nets.all((rope, _) => fixed_starts[rope] is not none)
@@ -48,11 +56,16 @@ fn terms_by_rope(solutions: Solutions) -> List<List<Term>> {
 // share. So a tension's first term decides whether it falls short. Always choosing the lowest rope
 // is Bland's rule, without which the loop might not end.
 fn find_fault(edit solutions: Solutions, fixed_starts: [Side?]) -> Fault? {
+  proved require solutions.rope_count == fixed_starts.size
+  claim never panics except ["deep recursion"]
+  claim solutions.rope_count == fixed_starts.size
+  claim if result is some(fault) { fault.fits(fixed_starts.size) }
+
   ropes = List.filled_by(fixed_starts.size, rope => Size(rope))
   loop {
     terms = terms_by_rope(solutions)
     slack = ropes.filter(rope => terms[rope].is_empty())
-    if not slack.is_empty() { return :slack(slack) }
+    if not slack.is_empty() { return Fault { kind: :slack, ropes: slack } }
 
     short = try ropes.first_where(rope => {
       lead = terms[rope][0]
@@ -60,23 +73,32 @@ fn find_fault(edit solutions: Solutions, fixed_starts: [Side?]) -> Fault? {
     })
 
     helper = terms[short].first_where(term => term.rises or fixed_starts[term.free_rope] is none)
-      else return :pushing([short] + terms[short].map(term => term.free_rope))
+      else return Fault {
+        kind: :pushing,
+        ropes: [short] + terms[short].map(term => term.free_rope),
+      }
+
     solutions.exchange(helper.free_rope, short)
   }
 }
 
 fn Fault.refusal(self, rig: Rig, equation: Equation, horse_rope: Size) -> Refusal {
-  block = rig.bodies[equation.block].name
-  (:slack(ropes) | :pushing(ropes)) = self
+  proved require @fits(rig.ropes.size) and equation.block < rig.bodies.size
+  claim never panics
 
   // The logger will look for the rope on this block, and knows that the horse pulls.
-  rope = ropes.min_by(rope => (rope == horse_rope, not equation.net_strands.has(rope), rope))
+  rope = @ropes.min_by(rope => (rope == horse_rope, not equation.net_strands.has(rope), rope))
     else panic("a fault has a rope")
-  match self {
-    :slack(_) if ropes.has(horse_rope) => :pulls_differ(block)
-    :slack(_) => :rope_slack(block, rig.ropes[rope].name)
-    :pushing(_) => :rope_pushes(block, rig.ropes[rope].name)
+  block = rig.bodies[equation.block].name
+  match @kind {
+    :slack if @ropes.has(horse_rope) => :pulls_differ(block)
+    :slack => :rope_slack(block, rig.ropes[rope].name)
+    :pushing => :rope_pushes(block, rig.ropes[rope].name)
   }
+}
+
+pub fn no_fault_found() -> never {
+  panic("the solver found no single balance, but no fault either")
 }
 
 // `solved` has the solutions of all the equations.
@@ -87,6 +109,10 @@ pub fn explain(
   solved: Solutions,
   horse_rope: Size,
 ) -> Refusal {
+  proved require rig.is_well_formed() and are_block_equations(equations, rig, fixed_starts)
+  proved require fixed_starts.size == rig.ropes.size == solved.rope_count
+  claim never panics except [no_fault_found, "deep recursion"]
+
   if equations.first_where(equation => is_one_sided(equation, fixed_starts)) is some(equation) {
     return :pulled_one_way(rig.bodies[equation.block].name)
   }
@@ -106,6 +132,6 @@ pub fn explain(
     return :share_unknown(rig.bodies[block].name, rope.name)
   }
 
-  if rig.ropes.any(rope => rope.route.has(log)) { panic("the rig has a single balance") }
+  if rig.ropes.any(rope => rope.route.has(log)) { no_fault_found() }
   :log_not_pulled
 }

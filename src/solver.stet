@@ -170,6 +170,11 @@ pub fn solve(rig: Rig) -> Balanced {
   // A rig that has just one balance is never refused.
   claim if has_single_balance(rig) { succeeds }
 
+  // Nor does it stop the program, since `no_fault_found` is only reached for other rigs. The
+  // recursion is the big-number library's, which halves its numbers at each level.
+  claim never panics except [blame.no_fault_found, "deep recursion"]
+  claim before blame.no_fault_found() { not has_single_balance(rig) }
+
   fixed_starts = fixed_starts_of(rig) catch refusal {
     proof wrong_side_cannot_balance(rig)
     fail refusal
