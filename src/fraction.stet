@@ -15,6 +15,7 @@ pub fn common_factor(take a: Integer, b: Integer) -> Integer {
 
   var larger = b.magnitude, smaller = a.magnitude
   while larger.div_rem(smaller) is some(division) {
+    decreases smaller.value()
     invariant every factor: Factor {
       if divides(factor.value, larger.value()) and divides(factor.value, smaller.value()) {
         divides(factor.value, (old a).value()) and divides(factor.value, b.value())

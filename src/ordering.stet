@@ -40,6 +40,15 @@ type Search { behind: [List<Size>], marks: List<Mark>, path: List<Visit> = [], n
   claim every depth in 1..@path.size { @behind[@path[depth - 1].body].has(@path[depth].body) }
   claim @next_place == @marks.count(mark => mark is :placed(_))
 
+// Each step lowers one of these three, and raises none that comes before it.
+spec fn Search.unplaced(self) -> Int { @marks.size - @next_place }
+
+spec fn Search.unseen(self) -> Int { @marks.count(mark => mark == :unseen) }
+
+spec fn Search.left_to_try(self) -> Int {
+  if @path.last() is some(last) { @behind[last.body].size - last.done } else { 0 }
+}
+
 fn Search.enter(edit self, body: Size) {
   proved require body < @marks.size and @marks[body] == :unseen
   proved require if @path.last() is some(last) { @behind[last.body].has(body) }
@@ -99,6 +108,7 @@ pub fn places_for(behind: [List<Size>], preferred: [Size]) -> List<Int> {
   proved require every body in preferred { body < behind.size }
   proved require every body in 0..behind.size { preferred.has(Size(body)) }
   claim never panics
+  claim terminates
   claim if succeeds { result.size == behind.size and is_in_order(result, behind) }
   claim every places: Vector {
     if is_in_order(places.entries, behind) { succeeds }
@@ -113,6 +123,7 @@ pub fn places_for(behind: [List<Size>], preferred: [Size]) -> List<Int> {
 
     if search.marks[body] == :unseen { search.enter(body) }
     while not search.path.is_empty() {
+      decreases (search.unplaced(), search.unseen(), search.left_to_try())
       invariant search.behind == behind
       invariant every earlier in 0..=at { search.marks[preferred[earlier]] != :unseen }
 

@@ -35,6 +35,7 @@ fn fixed_starts_of(rig: Rig) -> List<Side?> {
 }
 
 fn solve_equations(equations: [Equation], rope_count: Size, horse_rope: Size) -> Solutions {
+  claim terminates
   claim result.rope_count == rope_count and result.solves(rows_of(equations, rope_count))
 
   var solutions = Solutions(rope_count)
@@ -136,6 +137,7 @@ fn bodies_behind(rig: Rig, starts: [Side]) -> List<List<Size>> {
 // Gives each body a place, so that every strand runs the way that it pulls.
 fn order_bodies(rig: Rig, starts: [Side]) -> List<Int> {
   proved require rig.is_well_formed() and starts.size == rig.ropes.size
+  claim terminates
   claim if succeeds {
     result.size == rig.bodies.size and suits_ropes(result, rig, starts, rig.ropes.size)
   }
