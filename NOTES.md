@@ -32,5 +32,7 @@
 - A block that's strapped to an anchor is allowed, and is drawn and listed as a moving block.
 - Ropes never cross each other in the picture. One may pass over the bar of a block or an anchor
   that it isn't fixed to, and the bar is then drawn with a gap. Lengths aren't to scale.
+- The bars that compare the horse's walk with the log's meter are to one scale, except that a bar
+  is never shorter than a pixel.
 - The same file always gives the same sheet.
 - A refused rig leaves the `--out` file as it was, and `--out` may not name the rig file.

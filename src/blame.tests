@@ -220,6 +220,23 @@ test "any refusal is true, and names a block that has a part" (seed: u64) {
   _ = checked_outcome(random_tangle(edit rng, block_count))
 }
 
+// The model is too slow for these.
+test "the search for a fault comes to an end on a large tangle, and names a block" (seed: u64) {
+  var rng = random.new(seed)
+  block_count = 5 + rng.below(20)
+
+  // A rope from each block round the next keeps most from being pulled just one way.
+  var routes = random_tangle(edit rng, block_count)
+  for block in 0..block_count { routes.add(", b{block} b{(block + 1) % block_count} log") }
+  rig = rig_of(routes)
+  _ = solver.solve(rig) catch refusal {
+    expect refusal is :rope_idle(_)
+      or blocks_of(rig)
+        .any(block => refusal.message().starts_with("block '{rig.bodies[block].name}'"))
+    return
+  }
+}
+
 test "a block that only passes on another's fault isn't named" {
   // Blocks a and b leave r1 and r2 slack between them, and c only ties r2 to the horse.
   expect checked_outcome("a log oak b elm, c a b log, c horse")

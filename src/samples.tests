@@ -103,3 +103,25 @@ pub fn random_balanced(seed: u64) -> Balanced {
     return solver.solve(rig) catch _ { continue }
   }
 }
+
+// Returns a rig that balances, made of up to six tangles. Each pulls a block that's tied where the
+// one before had its horse.
+pub fn random_compound(seed: u64) -> Balanced {
+  var rng = random.new(seed)
+  var routes = "log horse", stages_left = 1 + rng.below(6)
+  loop {
+    block_count = 1 + rng.below(3)
+    tie = "tie{stages_left}"
+    tangle =
+      random_tangle(edit rng, block_count).replace("b", "s{stages_left}b").replace("log", tie)
+    joined = "{routes.replace("horse", tie)}, {tangle}"
+    balanced = solver.solve(rig_of(joined)) catch _ { continue }
+    if stages_left == 1 { return balanced }
+    if balanced.horse_heading() == :ahead { (routes, stages_left) = (joined, stages_left - 1) }
+  }
+}
+
+test "compound rigs are far larger than the others" {
+  sizes = List.filled_by(20, seed => random_compound(u64(seed)).proposal.rig.bodies.size)
+  expect sizes.count(size => size >= 12) >= 5
+}

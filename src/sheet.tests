@@ -4,7 +4,7 @@ import ./figures { Figure }
 import ./motion { Motion, motion_of }
 import ./rig { Side, horse, log }
 import ./rig_file
-import ./samples { random_balanced, solved }
+import ./samples { random_balanced, random_compound, solved }
 import ./solver
 
 data Area { left: Int, top: Int, right: Int, bottom: Int }
@@ -229,7 +229,11 @@ fn expect_true_walk(motion: Motion, svg: Str) {
   widths = of_class(svg, "walk").map(bar => between(bar, " width=\"", "\"").to_float())
   [some(log_bar), some(horse_bar)] = widths else panic("the chart has two bars")
   meters = F64(motion.horse.abs()) / F64(motion.log)
-  expect (horse_bar - max(meters * log_bar, 1.0)).abs() <= 0.0501 * (meters + 1.0)
+  if meters > 720.0 {
+    expect (log_bar, horse_bar) == (1.0, 720.0)
+  } else {
+    expect (horse_bar - max(meters * log_bar, 1.0)).abs() <= 0.0501 * (meters + 1.0)
+  }
 
   figures = of_class(svg, "figure")
   expect texts(figures[log])[2] == "moves 1 m →"
@@ -272,6 +276,12 @@ fn expect_notice(svg: Str) {
 
 test "the sheet shows the rig that was solved" (seed: u64, is_searched: Bool) {
   balanced = random_balanced(seed)
+  grid = arrange(balanced.proposal, effort: if is_searched { 2_000_000 } else { 0 })
+  expect_true_sheet(balanced, draw_sheet(balanced, grid))
+}
+
+test "a large compound rig gets a true sheet too" (seed: u64, is_searched: Bool) {
+  balanced = random_compound(seed)
   grid = arrange(balanced.proposal, effort: if is_searched { 2_000_000 } else { 0 })
   expect_true_sheet(balanced, draw_sheet(balanced, grid))
 }

@@ -1,4 +1,5 @@
-import ./samples { rig_of }
+import ./motion { motion_of }
+import ./samples { random_balanced, rig_of }
 import ./solver
 
 test "lists the blocks from the log forward, with the pulls on each" {
@@ -35,4 +36,23 @@ test "a fractional advantage is a ratio of whole numbers" {
   expect text.contains(
     "Advantage 1 : 2\nFor each meter the log moves, the horse walks 1/2 m the same"
   )
+}
+
+test "gives each rope and anchor its own number, and the walk that the ropes call for" (seed: u64) {
+  balanced = random_balanced(seed)
+  lines = summarize(balanced).lines().map(line => "{line}")
+  rig = balanced.proposal.rig
+  for index, rope in rig.ropes {
+    expect lines.has("  {rope.name}: {balanced.tension(index)} P")
+  }
+
+  for index, body in rig.bodies {
+    if body.kind is :anchor(_) { expect lines.has("  {body.name}: {balanced.load(index)} P") }
+  }
+
+  moved = motion_of(balanced.proposal) else panic("the rig is locked")
+  way = if moved.horse > 0 { "same" } else { "opposite" }
+  expect lines[1] == "Advantage {moved.horse.abs()} : {moved.log}"
+  expect lines[2]
+    == "For each meter the log moves, the horse walks {moved.meters()} m the {way} way."
 }

@@ -29,3 +29,18 @@ timeout 20 "$PROGRAM" deep.rig -o deep.svg
 expect_count deep.svg '>Advantage 10715086071862673209484250490600018' 1
 expect_count deep.svg '24386837205668069376 : 1<' 1
 expect_count deep.svg 'class="wheel"' 1000
+
+# The same rig, with three more blocks between two of its runners, two of which can't balance.
+sed 's/> b500 > b501$/> b500 > tie/' deep.rig > faulty.rig
+cat >> faulty.rig <<'RIG'
+block a
+block b
+block tie
+rope x: a > log > oak > b > oak
+rope y: tie > a > b > log
+rope z: tie > b501
+RIG
+code=0
+timeout 20 "$PROGRAM" faulty.rig -o faulty.svg 2> refusal || code=$?
+[ "$code" = 1 ] || { echo "expected exit code 1 for faulty.rig, but got $code"; exit 1; }
+expect_count refusal "block 'b' can't balance: rope 'x' would hang slack" 1
