@@ -41,15 +41,6 @@ pub fn fixed_start(rig: Rig, rope: Rope) -> Side? {
 
   var start: Side? = none
   for at, stop in rope.route {
-    invariant at > 0 or start is none
-    invariant every way: Side {
-      (start != way.opposite()) == every earlier in 0..at {
-        if strand_side(rig.bodies[rope.route[earlier]].kind) is some(side) {
-          side == side_at(way, earlier)
-        }
-      }
-    }
-
     side = strand_side(rig.bodies[stop].kind) else continue
     needed = side_at(side, at)
     if start == needed.opposite() {

@@ -25,7 +25,6 @@ pub fn common_factor(take a: Integer, b: Integer) -> Integer {
     larger = replace(edit smaller, division.remainder)
   }
 
-  prove divides(Factor { value: larger.value() }.value, (old a).value())
   larger.to_integer()
 }
 

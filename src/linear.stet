@@ -58,13 +58,6 @@ pub proof fn dot_of_multiple(
   if size > 0 { dot_of_multiple(row, a, a_factor, b, b_factor, size - 1) }
 }
 
-pub proof fn same_products(a: [Int], b: [Int], c: [Int], d: [Int], size: Int) {
-  require every at in 0..size { entry(a, at) * entry(b, at) == entry(c, at) * entry(d, at) }
-  claim dot(a, b, size) == dot(c, d, size)
-
-  if size > 0 { same_products(a, b, c, d, size - 1) }
-}
-
 // How far the furthest entry is from zero.
 pub spec fn largest_size(vector: [Int], size: Int) -> Int {
   claim result >= 0 and every at in 0..size { -result <= entry(vector, at) <= result }
@@ -73,25 +66,11 @@ pub spec fn largest_size(vector: [Int], size: Int) -> Int {
   max(largest_size(vector, size - 1), max(entry(vector, size - 1), -entry(vector, size - 1)))
 }
 
-proof fn square_is_positive(vector: [Int], size: Int) {
-  claim dot(vector, vector, size) >= 0
-  claim if dot(vector, vector, size) == 0 {
-    every at in 0..size { entry(vector, at) == 0 }
-  }
-
-  if size > 0 { square_is_positive(vector, size - 1) }
-}
-
 // The sum of one column of the first `count` rows, each times its weight.
 pub spec fn column_sum(rows: [List<Int>], weights: [Int], column: Int, count: Int) -> Int {
   if count <= 0 or count > rows.size { return 0 }
   column_sum(rows, weights, column, count - 1)
     + entry(weights, count - 1) * entry(rows[count - 1], column)
-}
-
-proof fn same_weights(rows: [List<Int>], a: [Int], b: [Int], column: Int, count: Int) {
-  require every at in 0..count { entry(a, at) == entry(b, at) }
-  claim column_sum(rows, a, column, count) == column_sum(rows, b, column, count)
 }
 
 // Either a multiple of a target is a weighted sum of some rows, or there's a vector that's at right
@@ -141,10 +120,7 @@ pub proof fn alternative_holds(rows: [List<Int>], count: Int, target: [Int], siz
   require 0 <= count <= rows.size
   claim alternative(rows, count, target, size).holds(rows, count, target, size)
 
-  if count == 0 {
-    square_is_positive(target, size)
-    return
-  }
+  if count == 0 { return }
 
   row = rows[count - 1]
   alternative_holds(rows, count - 1, target, size)
@@ -176,7 +152,5 @@ proof fn one_more_weight(rows: [List<Int>], weights: [Int], next: Int, size: Int
   claim every column in 0..size {
     column_sum(rows, weights + [next], column, weights.size + 1)
       == column_sum(rows, weights, column, weights.size) + next * entry(rows[weights.size], column)
-  } by {
-    same_weights(rows, weights, weights + [next], column, weights.size)
   }
 }

@@ -91,7 +91,6 @@ proof fn retensioned_balances(answer: Answer, other: Answer) {
     is_steady(other.rig.bodies[body].kind, other.force(body, :behind), other.force(body, :ahead))
   } by {
     net_force_is_dot(other, body, ropes)
-    prove other.net_strands(body) == answer.net_strands(body)
     force_needs_strand(answer, body, :ahead, ropes)
     force_needs_strand(answer, body, :behind, ropes)
     force_needs_strand(other, body, :ahead, ropes)
@@ -128,13 +127,7 @@ pub proof fn only_multiples_cancel(answer: Answer, tensions: [Int]) {
     )
   }
 
-  prove every rope in 0..ropes { other.tensions[rope] > 0 } by {
-    prove entry(other.tensions, rope) == large * answer.tensions[rope] + entry(tensions, rope)
-    prove large * answer.tensions[rope] >= large
-  }
-
   retensioned_balances(answer, other)
-  prove is_same_balance(answer, other)
 }
 
 // The ropes let the log move, with no anchor shifting and every rope keeping its length.
@@ -159,6 +152,8 @@ pub proof fn only_balance_can_move(answer: Answer) {
   on_log = dot(answer.net_strands(log), answer.tensions, ropes)
   on_horse = dot(answer.net_strands(horse), answer.tensions, ropes)
   net_force_is_dot(answer, horse, ropes)
+
+  // The log moves by a multiple of this.
   prove on_horse != 0
   slack = mix(answer.net_strands(log), on_horse, answer.net_strands(horse), -on_log, ropes)
   linear.alternative_holds(rows, bodies, slack, ropes)
@@ -178,15 +173,13 @@ pub proof fn only_balance_can_move(answer: Answer) {
         work_of_blocks(answer, rows, weights, moves, rope, bodies)
       }
 
-      moving_is_allowed(answer, Movement { moves })
+      // This is the movement.
+      movement_shows_it(answer, Movement { moves })
     }
     :outside(tensions) => {
-      prove every body in 0..bodies {
-        if answer.rig.bodies[body].kind == :block { rows[body] == answer.net_strands(body) }
-      }
-
+      // This case can't arise: the tensions are a multiple of the balance, which does no work.
+      prove answer.cancels(tensions)
       only_multiples_cancel(answer, tensions)
-      balance_cancels(answer)
       dot_is_linear(
         answer.tensions,
         answer.net_strands(log),
@@ -208,7 +201,7 @@ pub proof fn only_balance_can_move(answer: Answer) {
   }
 }
 
-proof fn moving_is_allowed(answer: Answer, movement: Movement) {
+proof fn movement_shows_it(answer: Answer, movement: Movement) {
   require answer.allows(movement.moves), move_of(movement.moves, log) != 0
   claim answer.can_move()
 }

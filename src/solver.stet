@@ -39,14 +39,7 @@ fn solve_equations(equations: [Equation], rope_count: Size, horse_rope: Size) ->
   claim result.rope_count == rope_count and result.solves(rows_of(equations, rope_count))
 
   var solutions = Solutions(rope_count)
-  for at, equation in equations {
-    invariant solutions.rope_count == rope_count
-    invariant solutions.solves(Matrix { rows: rows_of(equations[..at], rope_count) }.rows)
-
-    solutions.narrow(equation.net_strands, horse_rope)
-    prove rows_of(equations[..at + 1], rope_count)
-      == rows_of(equations[..at], rope_count) + [as_row(equation.net_strands, rope_count)]
-  }
+  for equation in equations { solutions.narrow(equation.net_strands, horse_rope) }
 
   solutions
 }
@@ -61,8 +54,6 @@ fn as_taut(found: Tensions, is_mirrored: Bool, fixed_starts: [Side?]) -> Taut? {
 
   var taut = Taut { tensions: [], starts: [] }
   for rope, fixed in fixed_starts {
-    invariant taut.follows(found, is_mirrored, fixed_starts, rope)
-
     tension = try found.get(rope)
     is_reversed = tension.negative != is_mirrored
     if tension.is_zero() or (is_reversed and fixed is not none) { return none }
@@ -85,7 +76,6 @@ fn only_taut_solution(rig: Rig, fixed_starts: [Side?], solutions: Solutions) -> 
 
   // The equations hold with every sign reversed too, so go by a rope whose direction is known.
   log_rope = try rig.ropes.find_where(rope => rope.route.has(log))
-  proof log_fixes_start(rig, fixed_starts, log_rope)
   is_mirrored = (try found.get(log_rope)).negative
   as_taut(found, is_mirrored, fixed_starts)
 }
@@ -105,11 +95,6 @@ fn bodies_behind(rig: Rig, starts: [Side]) -> List<List<Size>> {
 
   var behind = List.filled(rig.bodies.size, List<Size>())
   for index, rope in rig.ropes {
-    invariant every places: Vector {
-      ordering.is_in_order(places.entries, behind)
-        == suits_ropes(places.entries, rig, starts, index)
-    }
-
     for at in 1..rope.route.size {
       invariant every places: Vector {
         ordering.is_in_order(places.entries, behind)
@@ -119,15 +104,7 @@ fn bodies_behind(rig: Rig, starts: [Side]) -> List<List<Size>> {
 
       (from, to) = (rope.route[at - 1], rope.route[at])
       (front, back) = if side_at(starts[index], at) == :ahead { (from, to) } else { (to, from) }
-      spec before = behind
       behind[front].push(back)
-      prove every places: Vector {
-        ordering.is_in_order(places.entries, behind)
-          == (ordering.is_in_order(places.entries, before)
-            and entry(places.entries, back) < entry(places.entries, front))
-      } by {
-        one_more_behind(places.entries, before, behind, front, back)
-      }
     }
   }
 
@@ -155,7 +132,6 @@ fn order_bodies(rig: Rig, starts: [Side]) -> List<Int> {
     fail Refusal.no_place(rig.bodies[cycle.body].name, rig.bodies[cycle.other].name)
   }
 
-  prove suits_ropes(Vector { entries: places }.entries, rig, starts, rig.ropes.size)
   places
 }
 

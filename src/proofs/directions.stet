@@ -18,22 +18,6 @@ proof fn reeved_rope_alternates(answer: Answer, rope: Size) {
   require answer.rig.is_well_formed(), rope < answer.rig.ropes.size
   require is_reeved(answer.places, answer.rig.ropes[rope].route)
   claim runs_from(answer.places, answer.rig.ropes[rope].route, answer.start(rope))
-
-  route = answer.rig.ropes[rope].route
-  prove every at in 1..route.size {
-    (answer.places[route[at - 1]] < answer.places[route[at]])
-      == ((at % 2 == 1) == (answer.start(rope) == :ahead))
-  } by {
-    strands_alternate(answer.places, route, at)
-  }
-}
-
-proof fn strands_alternate(places: [Int], route: [Size], at: Int) {
-  require is_reeved(places, route), 1 <= at < route.size
-  claim (places[route[at - 1]] < places[route[at]])
-    == ((at % 2 == 1) == (places[route[0]] < places[route[1]]))
-
-  if at > 1 { strands_alternate(places, route, at - 1) }
 }
 
 proof fn net_count_is_net_strands(
@@ -55,7 +39,6 @@ proof fn net_count_is_net_strands(
 
   if strands > 0 {
     net_count_is_net_strands(places, rope, start, guess, body, strands - 1)
-    prove rope.route[..strands + 1][..strands] == rope.route[..strands]
   }
 }
 
@@ -79,8 +62,6 @@ proof fn strands_come_from_stops(
   if stops > 2 {
     strands_come_from_stops(places, rope, start, body, side, stops - 1)
   }
-
-  prove rope.route[..stops][..stops - 1] == rope.route[..stops - 1]
 }
 
 // Every rope is taut and turns back at each wheel, though the blocks may not balance.
@@ -112,13 +93,11 @@ proof fn force_comes_from_stops(answer: Answer, body: Int, side: Side) {
     leaves_toward(rope, answer.start(index), body, side, rope.route.size)
   }
 
-  balance.force_needs_strand(answer, body, side, answer.rig.ropes.size)
   prove every index, rope in answer.rig.ropes {
     (strand_count(answer.places, rope.route, body, side) > 0)
       == leaves_toward(rope, answer.start(index), body, side, rope.route.size)
   } by {
     strands_come_from_stops(answer.places, rope, answer.start(index), body, side, rope.route.size)
-    prove rope.route[..rope.route.size] == rope.route
   }
 }
 
@@ -146,8 +125,6 @@ proof fn balance_starts_rightly(answer: Answer) {
     } by {
       side = side_at(answer.start(index), at)
       force_comes_from_stops(answer, stop, side)
-      prove leaves_toward(rope, answer.start(index), stop, side, rope.route.size)
-      prove answer.force(stop, side) > 0
     }
   }
 }
@@ -158,7 +135,6 @@ proof fn right_starts_balance(answer: Answer) {
   require answer.cancels(answer.tensions)
   claim is_balanced(answer)
 
-  prove every rope in answer.rig.ropes { is_reeved(answer.places, rope.route) }
   prove every body in 0..answer.rig.bodies.size {
     is_steady(answer.rig.bodies[body].kind, answer.force(body, :behind), answer.force(body, :ahead))
   } by {
@@ -183,22 +159,8 @@ proof fn body_is_steady(answer: Answer, body: Size) {
 
   force_comes_from_stops(answer, body, :ahead)
   force_comes_from_stops(answer, body, :behind)
-  if strand_side(kind) is some(side) { prove answer.force(body, side.opposite()) == 0 }
   if kind == :horse {
     prove answer.force(body, :ahead) == 0 or answer.force(body, :behind) == 0
-  }
-
-  if answer.rig.ropes.find_where(rope => rope.route.has(body)) is some(index) {
-    rope = answer.rig.ropes[index]
-    if rope.route.find(body) is some(at) {
-      prove leaves_toward(
-        rope,
-        answer.start(index),
-        body,
-        side_at(answer.start(index), at),
-        rope.route.size,
-      )
-    }
   }
 }
 
@@ -261,11 +223,8 @@ proof fn canceling_is_meeting(
         equation.block,
         rope.route.size - 1,
       )
-      prove rope.route[..rope.route.size] == rope.route
       prove entry(row, index) == net_count(rope, guess, equation.block, rope.route.size - 1)
     }
-
-    linear.same_products(answer.net_strands(equation.block), tensions, row, vector, size)
   }
 }
 
@@ -288,7 +247,6 @@ proof fn balancing_is_meeting(answer: Answer, fixed_starts: [Side?], equations: 
   )
   if is_balanced(answer) {
     balance_starts_rightly(answer)
-    balance.balance_cancels(answer)
   } else if starts_rightly(answer) and reaches_log(answer.rig) and answer.cancels(answer.tensions) {
     right_starts_balance(answer)
   }

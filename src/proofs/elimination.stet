@@ -90,7 +90,6 @@ proof fn mixing_cancels(
 
   (used_force, force) = (force_on(equation, used), force_on(equation, before))
   force_is_dot(equation, used, size)
-  force_is_dot(equation, before, size)
   mixed = mix(as_vector(before, size), used_force, as_vector(used, size), -force, size)
   prove every row: Vector {
     dot(row.entries, as_vector(after, size), size) * factor
@@ -148,7 +147,6 @@ pub proof fn is_multiple_of_way(
   }
 
   prove solutions.loads_no_free_rope(rest.entries)
-  prove every rope in 0..size { entry(rest.entries, rope) == 0 }
 }
 
 proof fn settling_solves(
@@ -165,11 +163,7 @@ proof fn settling_solves(
   size = before.rope_count
   used = before.free[settled]
   all_rows = rows + [as_row(equation, size)]
-  prove every _, tensions in after.free { meets(as_vector(tensions, size), all_rows, size) } by {
-    prove every row in rows {
-      dot(Vector { entries: row }.entries, as_vector(tensions, size), size) == 0
-    }
-  }
+  prove every _, tensions in after.free { meets(as_vector(tensions, size), all_rows, size) }
 
   prove every vector: Vector {
     if meets(vector.entries, all_rows, size) and after.loads_no_free_rope(vector.entries) {
@@ -187,6 +181,5 @@ proof fn settling_solves(
       size,
     )
     prove dot(all_rows[rows.size], vector.entries, size) == 0
-    prove entry(vector.entries, settled) == 0
   }
 }

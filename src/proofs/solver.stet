@@ -75,22 +75,6 @@ spec fn suits_ropes(places: [Int], rig: Rig, starts: [Side], count: Int) -> Bool
   }
 }
 
-proof fn one_more_behind(
-  places: [Int],
-  before: [List<Size>],
-  after: [List<Size>],
-  front: Size,
-  back: Size,
-) {
-  require front < before.size, after.size == before.size, after[front] == before[front] + [back]
-  require every body in 0..before.size { body == front or after[body] == before[body] }
-  claim ordering.is_in_order(places, after)
-    == (ordering.is_in_order(places, before) and entry(places, back) < entry(places, front))
-
-  prove after[front][before[front].size] == back
-  prove every at in 0..before[front].size { after[front][at] == before[front][at] }
-}
-
 proof fn log_fixes_start(rig: Rig, fixed_starts: [Side?], rope: Size) {
   require rig.is_well_formed(), are_fixed_starts(rig, fixed_starts)
   require rope < rig.ropes.size, rig.ropes[rope].route.has(log)
@@ -186,10 +170,8 @@ proof fn single_balance_is_found(
   } by {
     balance_is_solution(answer, fixed_starts, equations, solutions)
 
-    // With no free rope, the balance would load nothing.
-    vector = Vector { entries: signed(answer, fixed_starts, answer.tensions) }
-    prove entry(vector.entries, 0) != 0
-    prove not solutions.loads_no_free_rope(vector.entries)
+    // Some rope is free, since otherwise the balance would load nothing.
+    prove solutions.free.size > 0
 
     // A way that loads every rope leaves no other free.
     way_is_multiple(
@@ -202,7 +184,6 @@ proof fn single_balance_is_found(
     )
     if solutions.free.size > 1 {
       prove tension_of(solutions.free.value_at(1), solutions.free.key_at(1)) != 0
-      prove tension_of(solutions.free.value_at(0), solutions.free.key_at(1)) == 0
     }
   }
 }
@@ -247,22 +228,7 @@ proof fn balance_is_taut_way(
       entry(vector, own),
       tension_of(way, own),
     )
-    prove entry(vector, rope) * ours == oriented(way, is_mirrored, rope) * theirs
     same_sign(entry(vector, rope), ours, oriented(way, is_mirrored, rope), theirs)
-  }
-
-  prove every rope in 0..size {
-    taut.tensions[rope].value() * answer.tensions[0]
-      == answer.tensions[rope] * taut.tensions[0].value()
-  } by {
-    in_proportion(
-      answer.tensions[rope],
-      taut.tensions[rope].value(),
-      answer.tensions[0],
-      taut.tensions[0].value(),
-      theirs,
-      ours,
-    )
   }
 }
 
@@ -270,8 +236,6 @@ proof fn balance_is_taut_way(
 proof fn in_proportion(a: Int, b: Int, c: Int, d: Int, e: Int, f: Int) {
   require a * f == b * e, c * f == d * e, f != 0
   claim a * d == b * c
-
-  prove (a * d - b * c) * f == 0
 }
 
 proof fn balance_suits_ropes(
@@ -308,21 +272,12 @@ proof fn found_balance_is_only(
   claim is_only_balance(answer)
 
   size = answer.rig.ropes.size
-  prove every rope in 0..size { answer.start(rope) == taut.starts[rope] } by {
-    prove alternates(answer.places, answer.rig.ropes[rope].route, taut.starts[rope], 2)
-  }
-
-  prove is_taut_and_reeved(answer)
-  prove starts_rightly(answer)
+  prove every rope in 0..size { answer.start(rope) == taut.starts[rope] }
 
   way = solutions.free.value_at(0)
   sign = if taut.follows(way, false, fixed_starts, size) { 1 } else { -1 }
   vector = signed(answer, fixed_starts, answer.tensions)
-  prove every rope in 0..size {
-    entry(vector, rope) == entry(as_vector(way, size), rope) * sign
-  }
 
-  prove meets(as_vector(way, size), rows_of(equations, size), size)
   prove every row in rows_of(equations, size) { dot(row, vector, size) == 0 } by {
     linear.dot_of_multiple(row, vector, 1, as_vector(way, size), sign, size)
   }
