@@ -8,12 +8,16 @@
   leaves out. It does both: it says so, and it shows no force in any unit but the horse's pull.
 - **What if a rig balances in more than one way,** as when two chains share one load? Ideal ropes
   don't say how they'd share it, so the rig is refused rather than guessed at.
+- **Which block is "the block",** if it takes several to make a rig fail? The refusal names one
+  that's pulled only one way, or else the first in the file that can't balance along with those
+  above it. So reordering the `block` lines may change which of them is named.
 
 ## Rules that must always hold
 1. The pulls on every moving block cancel exactly, and every rope is taut.
 2. Every tension and load is an exact fraction of the horse's pull, and an anchor's load counts
    every strand on it.
-3. The horse's walk is the one that the ropes really call for: no rope has to stretch or go slack.
+3. The horse's walk is the one that the ropes really call for: the log can move, and no rope has to
+   stretch or go slack.
 4. A rig that can't balance gets no sheet, and the refusal names a block that has a part in the
    failure. One that can balance, in just one way, gets its sheet.
 5. The picture shows the rig that was solved: each rope passes its wheels in the order given, each
@@ -26,8 +30,6 @@
 - An anchor or a block that no rope reaches is a mistake in the file.
 - No strand may pull the log backward, or leave an anchor on its far side. So a rope can't go
   straight from one anchor ahead to another. That refusal names the rope and its two stops.
-- If several blocks share a fault, the refusal names one that's pulled only one way, or else the
-  first in the file that can't balance along with those above it.
 - A rope that would hang slack is refused, and so is one that nothing pulls.
 - A block that's strapped to an anchor is allowed, and is drawn and listed as a moving block.
 - Ropes never cross each other in the picture. One may pass over the bar of a block or an anchor

@@ -50,27 +50,48 @@ walks.
 
 ## What's proved, checked and tested
 
-**Checked on every run,** by a check that's proved to accept exactly the answers that meet these
-rules. The solver itself isn't proved, and the program would stop rather than show an answer that
-failed.
-- The pulls on every moving block cancel exactly, and every rope is taut.
-- Every rope turns back at each wheel, and leaves each anchor and the log on the right side.
+A *balance* is an order of the blocks and a tension for each rope, in which the pulls on every
+moving block cancel exactly, every rope is taut and turns back at each wheel, the log is pulled
+ahead, and every strand leaves its anchor on the right side. Two balances count as the same if their
+ropes run the same ways and their tensions are in proportion.
 
-**Proved,** for every answer that passes that check:
+**Proved,** for every file:
+- Reading it can't crash the program.
+- A rig that has just one balance is solved, and that balance is the answer. Solving it can't crash
+  the program either. A rig that has none, or several, is never solved, so it gets no sheet.
 - Each tension, each anchor's load and the advantage is worked out as an exact fraction of the pull,
   and a load counts every strand on its anchor.
-- However the rig moves, if no anchor shifts and every rope keeps its length, the horse walks the
-  stated distance for each meter that the log moves.
+- A rig that's solved isn't locked: the log can move, with no anchor shifting and every rope keeping
+  its length. However the rig then moves, the horse walks the distance that's worked out for each
+  meter that the log moves.
 - Every sheet that's printed or saved, as SVG or as text, has the notice about parallel ropes,
-  friction and safe working load. Where it stands on the SVG is only tested.
+  friction and safe working load.
+
+The proofs start from the rig as it was read, and apart from the notice they stop at the numbers,
+before those are written on a sheet. They suppose that memory and the stack don't run out, and that
+Stet's libraries do what they claim.
+
+**Checked on every run** as well: that the answer is a balance. That check is proved to pass.
 
 **Only tested:**
-- Reading the rig file, and that fractions are printed in lowest terms.
-- That a rig is refused exactly when it has no single balance. The solver is compared on 20,000 rigs
-  with a slow model that tries every order of the blocks. Which block a refusal names is tested on
-  examples.
-- The picture. Tests read the SVG of generated rigs back, and check each rope's path, the numbers on
-  its labels, and that no rope lies on another rope, a wheel or someone else's label.
-  The room for text is an estimate, since the viewer picks the font.
+- That the rig which is read is the one that the file describes, and that fractions are printed in
+  lowest terms.
+- What a refusal says. On thousands of generated rigs, a slow model confirms its reason, and that it
+  names a block with a part in the failure: some set of blocks can balance without that one but not
+  with it, or it's on the rope whose load is unknown, or among the blocks that have no order. That
+  the search for this block always ends with an answer is also only tested.
+- That a solved rig is always drawn, without a crash, and that the sheet shows the right numbers.
+  Tests read the SVG of generated rigs back, and check:
+  - each rope's path, the numbers on its labels and each anchor's load
+  - that no rope lies on another rope, a wheel or someone else's label. The room for text is an
+    estimate, since the viewer picks the font.
+  - that each block's balance line lists the strands that are drawn on it, and adds up
+  - the advantage, and the horse's walk, bar and arrow, against a model that goes by the ropes'
+    lengths alone
+  - that the notice lies on the sheet, with nothing drawn over it
+- The numbers in the text summary, on generated rigs.
 - That the usual tackles are drawn with no crossing. The layout comes from a search, so an unusual
   rig may get more crossings than it needs.
+
+As a check on what the proofs mean by a balance, the solver is also compared on 20,000 rigs with a
+slow model that tries every order of the blocks.
