@@ -44,6 +44,11 @@ expect_exit 1 "$PROGRAM" "$examples/no-choker.rig" -o refused.svg
 expect_text err "block 'runner' can't balance"
 [ ! -e refused.svg ]
 
+# A rig on standard input is as safe from --out as one that's named.
+cp "$examples/luff-tackle.rig" mine.rig
+expect_exit 2 "$PROGRAM" -o mine.rig < mine.rig
+cmp mine.rig "$examples/luff-tackle.rig"
+
 expect_exit 3 "$PROGRAM" missing
 expect_text err 'no such file or folder'
 
