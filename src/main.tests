@@ -1,5 +1,5 @@
 // These tests run the real main on a simulated machine.
-import server/scenarios { CommandResult, read_file, run_command }
+import server/scenarios { CommandResult, read_file, run_command, write_file }
 
 const two_to_one = "title Two to one\nanchor oak\nrope main: oak > log > horse\n"
 
@@ -29,11 +29,21 @@ test "--out saves the sheet, and a refusal leaves the old one alone" with scenar
   })
 }
 
-test "--out can't overwrite the rig" with scenarios {
+test "--out can't overwrite the rig, however it's read and whatever it's called" with scenarios {
   with_tool(() => {
-    expect run_command("in.rig -o ./in.rig")
+    source = each("in.rig", "./in.rig", "-", "")
+    out = each("in.rig", "./in.rig", "/here/in.rig")
+    expect run_command("{source} -o {out} {each("", "--text")}", input: two_to_one)
       == CommandResult { exit_code: 2, stderr: "pulley: --out names the rig file itself\n" }
     expect read_file("in.rig") == two_to_one
+  })
+}
+
+test "--out replaces any other file, even one of the rig's size" with scenarios {
+  with_tool(() => {
+    write_file("out.svg", each("", "old", two_to_one.upper_ascii()))
+    expect run_command("{each("in.rig", "")} -o out.svg", input: two_to_one) == CommandResult {}
+    expect read_file("out.svg") == run_command("in.rig").stdout
   })
 }
 
