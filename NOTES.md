@@ -37,4 +37,5 @@
 - The bars that compare the horse's walk with the log's meter are to one scale, except that a bar
   is never shorter than a pixel.
 - The same file always gives the same sheet.
-- A refused rig leaves the `--out` file as it was, and `--out` may not name the rig file.
+- A refused rig leaves the `--out` file as it was. `--out` may not name the rig file, or an exact
+  copy of it, even if the rig comes on standard input.

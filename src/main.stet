@@ -31,14 +31,19 @@ fn write_sheet(output: Path?, text: Str) {
 claim never uses files except [files.read, write_sheet]
 claim never uses Stdout except [cli.read, cli.report, write_sheet]
 
-fn run(options: Options) {
-  input = options.file?.path()
-  output = options.out?.path()
-  if input is some(from) and output is some(to) and io.is_same_file(from, to) {
-    fail OutputIsInput {}
-  }
+// This goes by what the file holds, since a rig on standard input has no name to compare.
+fn holds_rig(path: Path, rig_bytes: [u8]) -> Bool {
+  stat = io.stat(path) else return false
+  stat.kind == :file and stat.size == rig_bytes.size and io.read(path) == rig_bytes
+}
 
-  balanced = solver.solve(rig_file.parse(io.reader_or_stdin(input).read_all()))
+fn run(options: Options) {
+  rig_bytes = io.reader_or_stdin(options.file?.path()).read_all()
+  rig = rig_file.parse(rig_bytes)
+  output = options.out?.path()
+  if output is some(path) and holds_rig(path, rig_bytes) { fail OutputIsInput {} }
+
+  balanced = solver.solve(rig)
   result = if options.text {
     summary.summarize(balanced)
   } else {
@@ -61,7 +66,7 @@ fn main() -> u8 {
         place = if mistake.line is some(line) { "line {line}: " } else { "" }
         report_error(2, "{place}{mistake.message}")
       }
-      OutputIsInput(_) => report_error(2, "--out names the rig file itself")
+      OutputIsInput(_) => report_error(2, "--out would overwrite the rig")
       io.Error(error) => report_error(3, "{error}")
     }
   }

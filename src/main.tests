@@ -34,7 +34,7 @@ test "--out can't overwrite the rig, however it's read and whatever it's called"
     source = each("in.rig", "./in.rig", "-", "")
     out = each("in.rig", "./in.rig", "/here/in.rig")
     expect run_command("{source} -o {out} {each("", "--text")}", input: two_to_one)
-      == CommandResult { exit_code: 2, stderr: "pulley: --out names the rig file itself\n" }
+      == CommandResult { exit_code: 2, stderr: "pulley: --out would overwrite the rig\n" }
     expect read_file("in.rig") == two_to_one
   })
 }
