@@ -71,6 +71,12 @@ test "a block that can't balance is named" {
     == "block 'a' can't balance: it would have to stand both ahead of 'b' and behind it"
 }
 
+test "a fool's tackle is held back, but not hard enough" {
+  // The rope's tied end holds the block back, and the two strands at its wheel pull it ahead.
+  expect outcome("a log oak a horse")
+    == "block 'a' can't balance: it's pulled harder one way than the other, whatever the tensions"
+}
+
 test "a rig whose tensions aren't settled is refused" {
   expect outcome("log a, log a, a horse")
     == "block 'a' has no single balance: nothing sets how much rope 'r2' carries"
