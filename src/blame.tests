@@ -5,24 +5,26 @@ import ./rig { Rope, horse }
 import ./samples { random_routes, random_tangle, rig_of }
 import ./solver
 
-// One way for a rope to run: the way that its first strand heads, and its net pull on each body.
-data Run { heading: Int, pulls: List<Int> }
+// One way for a rope to run: the way that its first strand heads, each body that a strand pulls
+// with the way that it does so, and the rope's net pull on each body.
+data Run { heading: Int, tugs: List<(Size, Int)>, pulls: List<Int> }
 
 // A rope that may push can run the wrong way from an anchor or the log.
 fn runs_of(rig: Rig, rope: Rope, may_push: Bool) -> List<Run> {
   [1, -1].filter_map(heading => {
-    var pulls = List.filled(rig.bodies.size, 0)
+    var tugs = List<(Size, Int)>(), pulls = List.filled(rig.bodies.size, 0)
     for at in 1..rope.route.size {
       step = if at % 2 == 1 { heading } else { -heading }
       for (body, pull) in [(rope.route[at - 1], step), (rope.route[at], -step)] {
         kind = rig.bodies[body].kind
         is_wrong = if pull > 0 { kind == :anchor(:ahead) } else { kind is :log | :anchor(:behind) }
         if is_wrong and not may_push { return none }
+        tugs.push((body, pull))
         pulls[body] += pull
       }
     }
 
-    Run { heading, pulls }
+    Run { heading, tugs, pulls }
   })
 }
 
@@ -91,6 +93,10 @@ fn has_part(rig: Rig, block: Size, is_at_fault: fn([Size]) -> Bool) -> Bool {
   })
 }
 
+fn is_pulled_both_ways(runs: [Run], block: Size) -> Bool {
+  [1, -1].all(way => runs.any(run => run.tugs.has((block, way))))
+}
+
 fn is_slack(rig: Rig, blocks: [Size], rope: Size, may_push: Bool) -> Bool {
   not reevings(rig, may_push).any(runs => can_be_taut(runs, blocks, [rope]))
 }
@@ -148,9 +154,7 @@ fn is_true_of(rig: Rig, refusal: Refusal) -> Bool {
     }
     :pulled_one_way(name) => {
       block = block_named(rig, name)
-      reevings(rig).all(runs => {
-        runs.any(run => run.pulls[block] > 0) != runs.any(run => run.pulls[block] < 0)
-      })
+      reevings(rig).all(runs => not is_pulled_both_ways(runs, block))
     }
     :pulls_differ(name) => {
       has_part(rig, block_named(rig, name), blocks => is_slack(rig, blocks, horse_rope, true))
