@@ -4,9 +4,9 @@
 // doesn't show where it lies. Here we add the blocks one at a time, and name the first that can't
 // balance along with those before it.
 import ./elimination { Solutions }
-import ./equations { Equation, are_block_equations }
+import ./equations { Equation, are_block_equations, side_at }
 import ./refusal { Refusal }
-import ./rig { Rig, Side, log }
+import ./rig { Rig, Rope, Side, log }
 
 // A settled rope's tension rises or falls with that of a free rope.
 data Term { free_rope: Size, rises: Bool }
@@ -27,6 +27,15 @@ fn is_one_sided(equation: Equation, fixed_starts: [Side?]) -> Bool {
   if nets.size <= 1 { return nets.size == 1 }
   nets.all((rope, _) => fixed_starts[rope] is not none)
     and (nets.all((_, net) => net > 0) or nets.all((_, net) => net < 0))
+}
+
+fn pulls_both_ways(rope: Rope, block: Size) -> Bool {
+  var sides = Set<Side>()
+  for at, stop in rope.route {
+    if stop == block { sides.add(side_at(:ahead, at)) }
+  }
+
+  sides.size == 2
 }
 
 // Returns what each rope's tension depends on, with the lowest free rope first.
@@ -114,7 +123,10 @@ pub fn explain(
   claim never panics except [no_fault_found, "deep recursion"]
 
   if equations.first_where(equation => is_one_sided(equation, fixed_starts)) is some(equation) {
-    return :pulled_one_way(rig.bodies[equation.block].name)
+    // The equation has each rope's net pull, which hides a strand that the rope's others outweigh.
+    is_held = rig.ropes.any(rope => pulls_both_ways(rope, equation.block))
+    block = rig.bodies[equation.block].name
+    return if is_held { :pulled_harder(block) } else { :pulled_one_way(block) }
   }
 
   var solutions = Solutions(rig.ropes.size)

@@ -156,6 +156,13 @@ fn is_true_of(rig: Rig, refusal: Refusal) -> Bool {
       block = block_named(rig, name)
       reevings(rig).all(runs => not is_pulled_both_ways(runs, block))
     }
+    :pulled_harder(name) => {
+      block = block_named(rig, name)
+      reevings(rig).all(runs => {
+        is_pulled_both_ways(runs, block)
+          and runs.any(run => run.pulls[block] > 0) != runs.any(run => run.pulls[block] < 0)
+      })
+    }
     :pulls_differ(name) => {
       has_part(rig, block_named(rig, name), blocks => is_slack(rig, blocks, horse_rope, true))
     }
@@ -211,8 +218,8 @@ test "thousands of refusals, of every kind, are true and name a block that has a
   }
 
   for words in [
-    "wrong side", "one way", "cancel", "slack", "push", "single", "both", "nothing pulls",
-    "the log",
+    "wrong side", "holds it back", "harder", "cancel", "slack", "push", "single", "both",
+    "nothing pulls", "the log",
   ] {
     expect (words, outcomes.count(outcome => outcome.contains(words)) >= 20) == (words, true)
   }

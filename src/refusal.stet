@@ -3,6 +3,7 @@
 pub type Refusal =
   | wrong_side(rope: Text, from: Text, to: Text)
   | pulled_one_way(block: Text)
+  | pulled_harder(block: Text)
   | pulls_differ(block: Text)
   | rope_slack(block: Text, rope: Text)
   | rope_pushes(block: Text, rope: Text)
@@ -20,6 +21,9 @@ pub fn Refusal.message(self) -> Text {
         + "reach '{to}' from the wrong side"
     }
     :pulled_one_way(block) => cannot_balance(block, "it's pulled one way and nothing holds it back")
+    :pulled_harder(block) => {
+      cannot_balance(block, "it's pulled harder one way than the other, whatever the tensions")
+    }
     :pulls_differ(block) => {
       cannot_balance(block, "the other blocks set the tensions on it, and they don't cancel")
     }
