@@ -85,6 +85,12 @@ test "a rig whose tensions aren't settled is refused" {
   expect outcome("oak horse") == "no rope reaches the log"
 }
 
+test "an extra rope in a long chain is blamed where it's tied" {
+  block = each("b1", "b4", "b10")
+  expect outcome("{doubling_routes(10)}, {block} elm")
+    == "block '{block}' has no single balance: nothing sets how much rope 'r12' carries"
+}
+
 test "a rope that can't reach an anchor or the log from the right side is refused" {
   expect outcome("log a oak, a horse")
     == "rope 'r1' can't run from 'a' to 'oak': turning back at each wheel, it would reach 'oak' "
