@@ -1,8 +1,8 @@
 // Checks what each refusal says against a slow model. A block has a part in a failure if there are
 // other blocks that can balance, but not along with it. Any block that's left out is held by hand.
 import random
-import ./rig { Rope, horse }
-import ./samples { random_routes, random_tangle, rig_of }
+import ./rig { Body, Rope, horse }
+import ./samples { random_compound, random_routes, random_tangle, rig_of }
 import ./solver
 
 // One way for a rope to run: the way that its first strand heads, each body that a strand pulls
@@ -246,6 +246,29 @@ test "the search for a fault comes to an end on a large tangle, and names a bloc
         .any(block => refusal.message().starts_with("block '{rig.bodies[block].name}'"))
     return
   }
+}
+
+// The stage of a compound rig in which a block stands. Its name is like "s3b0" or "tie3".
+fn stage_of(block_name: Str) -> u8 { block_name.trim_prefix("tie").trim_prefix("s")[0] }
+
+test "one rope too many is blamed on the tackle that it's tied to" (
+  seed: u64,
+  pick: u8,
+  side: Side,
+) {
+  var rig = copy random_compound(seed).proposal.rig
+  blocks = blocks_of(rig)
+  tied = blocks[Int(pick) % blocks.size]
+  rig.ropes.push(Rope { name: "extra", route: [tied, rig.bodies.size] })
+  rig.bodies.push(Body { name: "spare tree", kind: :anchor(side) })
+  _ = solver.solve(rig) catch refusal {
+    message = refusal.message()
+    named = message.split('\'').get(1) else panic("nothing is named")
+    expect stage_of(named) == stage_of(rig.bodies[tied].name)
+    return
+  }
+
+  panic("the rig has one rope too many, but was solved")
 }
 
 test "a block that only passes on another's fault isn't named" {
