@@ -10,7 +10,8 @@
   don't say how they'd share it, so the rig is refused rather than guessed at.
 - **Which block is "the block",** if it takes several to make a rig fail? The refusal names one
   that's pulled only one way, or else the first in the file that can't balance along with those
-  above it. So reordering the `block` lines may change which of them is named.
+  above it. If a load is unknown, it names a block where the horse's pull divides in unknown shares,
+  and the last such rope in the file. So reordering the lines may change what's named.
 
 ## Rules that must always hold
 1. The pulls on every moving block cancel exactly, and every rope is taut.

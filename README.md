@@ -78,8 +78,9 @@ Stet's libraries do what they claim.
   lowest terms.
 - What a refusal says. On thousands of generated rigs, a slow model confirms its reason, and that it
   names a block with a part in the failure: some set of blocks can balance without that one but not
-  with it, or it's on the rope whose load is unknown, or among the blocks that have no order. That
-  the search for this block always ends with an answer is also only tested.
+  with it, or it's on the rope whose load is unknown, or among the blocks that have no order. One
+  rope too many in a chain of tackles is blamed on the tackle that it's tied to. That the search for
+  the block always ends with an answer is also only tested.
 - That a solved rig is always drawn, without a crash, and that the sheet shows the right numbers.
   Tests read the SVG of generated rigs back, and check:
   - each rope's path, the numbers on its labels and each anchor's load

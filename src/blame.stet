@@ -106,6 +106,40 @@ fn Fault.refusal(self, rig: Rig, equation: Equation, horse_rope: Size) -> Refusa
   }
 }
 
+// Returns none if the horse's pull settles every tension.
+//
+// One rope too many leaves every load unknown from there to the log. So we name a block at which a
+// known load meets unknown ones, and the last of those in the file, as the likeliest to be extra.
+fn unknown_share(rig: Rig, solved: Solutions, horse_rope: Size) -> Refusal? {
+  proved require rig.is_well_formed() and solved.rope_count == rig.ropes.size
+  claim never panics
+
+  terms = terms_by_rope(solved)
+  var unknown = List<Size>(), has_known_load = Set<Size>()
+  for index, rope in rig.ropes {
+    if terms[index].any(term => term.free_rope != horse_rope) {
+      unknown.push(index)
+    } else {
+      has_known_load.extend(rope.route)
+    }
+  }
+
+  for index in reverse unknown {
+    rope = rig.ropes[index]
+    block = blocks_on(rig, rope).first_where(stop => has_known_load.has(stop)) else continue
+    return :share_unknown(rig.bodies[block].name, rope.name)
+  }
+
+  // The horse's pull never reaches these ropes.
+  rope = rig.ropes[try unknown.last()]
+  block = blocks_on(rig, rope).first() else return :rope_idle(rope.name)
+  :share_unknown(rig.bodies[block].name, rope.name)
+}
+
+fn blocks_on(rig: Rig, rope: Rope) -> List<Size> {
+  rope.route.filter(stop => rig.bodies[stop].kind == :block)
+}
+
 pub fn no_fault_found() -> never {
   panic("the solver found no single balance, but no fault either")
 }
@@ -137,13 +171,7 @@ pub fn explain(
     }
   }
 
-  if solved.free.keys().filter(rope => rope != horse_rope).min() is some(index) {
-    rope = rig.ropes[index]
-    block = rope.route.first_where(stop => rig.bodies[stop].kind == :block)
-      else return :rope_idle(rope.name)
-    return :share_unknown(rig.bodies[block].name, rope.name)
-  }
-
+  if unknown_share(rig, solved, horse_rope) is some(refusal) { return refusal }
   if rig.ropes.any(rope => rope.route.has(log)) { no_fault_found() }
   :log_not_pulled
 }
