@@ -328,6 +328,13 @@ test "markup in a name or a title stays text" {
   expect svg.contains("<title>&lt;script&gt;&amp;</title>")
 }
 
+test "a name that's written from right to left doesn't take the tension with it" {
+  svg = sheet_for("anchor oak\nrope חבל: oak > log > horse") else panic("it balances")
+
+  // Without the left-to-right mark, a viewer shows the 1 before the name, and the P after it.
+  expect labels(svg, "strand").map(label => label.text) == ["חבל\u{200e}: 1 P", "חבל\u{200e}: 1 P"]
+}
+
 test "the sheet widens for a long title" {
   title = "Whoa ".repeat(60).trim()
   svg = sheet_for("title {title}\nrope trace: log > horse") else panic("it balances")
