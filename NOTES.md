@@ -28,6 +28,8 @@
 
 ## Other rules
 - Lines may come in any order. Names may have spaces, but not `>` or `:`, and case doesn't matter.
+- Beside a number, a name in a right-to-left script is followed by an invisible left-to-right mark,
+  so that the number stays with its unit.
 - An anchor or a block that no rope reaches is a mistake in the file.
 - No strand may pull the log backward, or leave an anchor on its far side. So a rope can't go
   straight from one anchor ahead to another. That refusal names the rope and its two stops.

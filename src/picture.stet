@@ -38,7 +38,7 @@ type Scene {
 fn rope_color(rope: Size) -> Str { rope_colors[rope % rope_colors.size] }
 
 fn rope_label(balanced: Balanced, rope: Size) -> Text {
-  "{balanced.proposal.rig.ropes[rope].name}: {wording.force(balanced.tension(rope))}"
+  wording.named_force(balanced.proposal.rig.ropes[rope].name, balanced.tension(rope))
 }
 
 // The width is even, so that a label can be centered on a whole pixel.

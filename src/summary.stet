@@ -14,12 +14,12 @@ pub fn summarize(balanced: Balanced) -> Text {
   rig = balanced.proposal.rig
   var ropes = List<Text>(), anchors = List<Text>()
   for index, rope in rig.ropes {
-    ropes.push("{rope.name}: {wording.force(balanced.tension(index))}")
+    ropes.push(wording.named_force(rope.name, balanced.tension(index)))
   }
 
   for index, body in rig.bodies {
     if body.kind is :anchor(_) {
-      anchors.push("{body.name}: {wording.force(balanced.load(index))}")
+      anchors.push(wording.named_force(body.name, balanced.load(index)))
     }
   }
 

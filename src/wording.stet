@@ -11,6 +11,22 @@ pub const unit_key = "P is the horse's pull."
 
 pub fn force(multiple: Fraction) -> Text { "{multiple} P" }
 
+// These are the ranges that Unicode keeps for such scripts.
+fn is_right_to_left(char: Char) -> Bool {
+  char is '\u{590}'..='\u{8ff}' | '\u{fb1d}'..='\u{fdff}' | '\u{fe70}'..='\u{fefe}'
+    or char is '\u{10800}'..='\u{10fff}' | '\u{1e800}'..='\u{1efff}'
+}
+
+// A name as it's written among numbers. A viewer would draw a number after a Hebrew or an Arabic
+// name on the name's left, so a left-to-right mark ends such a name.
+fn inline_name(name: Str) -> Text {
+  if name.chars.any(char => is_right_to_left(char)) { "{name}\u{200e}" } else { name }
+}
+
+pub fn named_force(name: Str, multiple: Fraction) -> Text {
+  "{inline_name(name)}: {force(multiple)}"
+}
+
 pub fn advantage(balanced: Balanced) -> Text {
   ratio = balanced.advantage()
   "Advantage {ratio.numerator} : {ratio.denominator}"
@@ -31,7 +47,7 @@ fn pulls_toward(balanced: Balanced, block: Size, side: Side) -> Text {
     count = balanced.proposal.count_strands(rope.route, block, side)
     if count == 0 { continue }
     times = if count == 1 { "" } else { "{count} × " }
-    terms.push("{times}{force(balanced.tension(index))} ({rope.name})")
+    terms.push("{times}{force(balanced.tension(index))} ({inline_name(rope.name)})")
   }
 
   terms.join(" + ")
@@ -49,6 +65,6 @@ pub fn block_balances(balanced: Balanced) -> List<Text> {
   blocks.map(block => {
     behind = pulls_toward(balanced, block, :behind)
     ahead = pulls_toward(balanced, block, :ahead)
-    "{bodies[block].name}: {behind} behind = {ahead} ahead"
+    "{inline_name(bodies[block].name)}: {behind} behind = {ahead} ahead"
   })
 }
