@@ -12,6 +12,11 @@
   that's pulled only one way, or else the first in the file that can't balance along with those
   above it. If a load is unknown, it names a block where the horse's pull divides in unknown shares,
   and the last such rope in the file. So reordering the lines may change what's named.
+- **Should a rope be able to go straight from one anchor ahead to another?** A logger might lead a
+  line from tree to tree that way. It's refused unless the second tree is marked `behind`, even if
+  that tree stands ahead of the log. The alternative is to work out the sides from the routes.
+- **Should there be a limit on a rig's size?** There's none. Refusing a tangle of 40 blocks takes a
+  fraction of a second, but 100 take about ten seconds, and 200 more than seven minutes.
 
 ## Rules that must always hold
 1. The pulls on every moving block cancel exactly, and every rope is taut.

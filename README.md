@@ -91,6 +91,8 @@ Stet's libraries do what they claim.
     lengths alone
   - that the notice lies on the sheet, with nothing drawn over it
 - The numbers in the text summary, on generated rigs.
+- That `--out` never overwrites the rig. It can't tell if another command changed the rig on its way
+  to standard input.
 - That the usual tackles are drawn with no crossing. The layout comes from a search, so an unusual
   rig may get more crossings than it needs.
 

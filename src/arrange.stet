@@ -16,7 +16,7 @@ const restarts = 8
 const tries_per_rope = 3000
 
 // A try takes time in proportion to the strands times the bodies. This limit on all the tries keeps
-// the search to about a second, so a huge rig gets a rougher layout.
+// the search to a few seconds, so a huge rig gets a rougher layout.
 const full_effort = 1_000_000_000
 
 type Candidate { plan: Plan, grid: Grid, cost: Int }
