@@ -1,22 +1,9 @@
 # Notes
 
 ## Open questions about the spec
-- **Which way does each strand run?** The spec gives routes but no positions. Here the log moves
-  forward, every anchor stands ahead of it unless it's marked `behind`, and a rope turns right back
-  at each wheel. That settles every direction, the order of the blocks and the way the horse walks.
-- **"Gives no safe working load"** could be something that the sheet says, or something that it
-  leaves out. It does both: it says so, and it shows no force in any unit but the horse's pull.
-- **What if a rig balances in more than one way,** as when two chains share one load? Ideal ropes
-  don't say how they'd share it, so the rig is refused rather than guessed at.
-- **Which block is "the block",** if it takes several to make a rig fail? The refusal names one
-  that's pulled only one way, or else the first in the file that can't balance along with those
-  above it. If a load is unknown, it names a block where the horse's pull divides in unknown shares,
-  and the last such rope in the file. So reordering the lines may change what's named.
-- **Should a rope be able to go straight from one anchor ahead to another?** A logger might lead a
-  line from tree to tree that way. It's refused unless the second tree is marked `behind`, even if
-  that tree stands ahead of the log. The alternative is to work out the sides from the routes.
-- **Should there be a limit on a rig's size?** There's none. Refusing a tangle of 40 blocks takes a
-  fraction of a second, but 100 take about ten seconds, and 200 more than seven minutes.
+- **Should the message for an unknown line mention `at` and `haul`?** It still says "a line begins
+  with title, anchor, block or rope", since a file without distances has to give just what it gave
+  before they were added.
 
 ## Rules that must always hold
 1. The pulls on every moving block cancel exactly, and every rope is taut.
@@ -25,25 +12,46 @@
 3. The horse's walk is the one that the ropes really call for: the log can move, and no rope has to
    stretch or go slack.
 4. A rig that can't balance gets no sheet, and the refusal names a block that has a part in the
-   failure. One that can balance, in just one way, gets its sheet.
+   failure. One that can balance, in just one way, gets its sheet, unless it has distances that
+   start a strand wrongly, or has distances and a block that's free to slide.
 5. The picture shows the rig that was solved: each rope passes its wheels in the order given, each
    strand runs the way that it pulls, and no rope lies on another rope or on a label.
 6. Every sheet says that it assumes parallel ropes and no friction, and that it gives no safe
    working load.
+7. Every rope keeps its length throughout the pull shown, and no strand's ends pass each other.
+8. A pull that falls short of the haul, or has none, ends just where a named pair really meets.
+9. Distances never change the balance, and a rig that can't balance is refused for that first.
 
 ## Other rules
+- The log moves ahead, an anchor's strands lead back unless it's marked `behind`, and a rope turns
+  right back at each wheel. That settles every direction, and the way that the horse walks.
+- A sheet says that it gives no safe working load, and shows no force in any unit but the pull.
+- A rig that balances in more than one way, as when two chains share one load, is refused.
+- If it takes several blocks to make a rig fail, the refusal names one that's pulled only one way,
+  or else the first in the file that can't balance along with those above it. If a load is unknown,
+  it names a block where the horse's pull divides in unknown shares, and the last such rope in the
+  file. So reordering the lines may change what's named.
+- There's no limit on a rig's size, though refusing a tangle of 200 blocks can take many minutes.
 - Lines may come in any order. Names may have spaces, but not `>` or `:`, and case doesn't matter.
 - Beside a number, a name in a right-to-left script is followed by an invisible left-to-right mark,
   so that the number stays with its unit.
 - An anchor or a block that no rope reaches is a mistake in the file.
-- No strand may pull the log backward, or leave an anchor on its far side. So a rope can't go
-  straight from one anchor ahead to another. That refusal names the rope and its two stops.
+- No strand may pull the log backward, or leave an anchor on its far side. So a rope from tree to
+  tree needs the second marked `behind`. The refusal names the rope and its two stops.
 - A rope that would hang slack is refused, and so is one that nothing pulls.
 - A block that's strapped to an anchor is allowed, and is drawn and listed as a moving block.
 - Ropes never cross each other in the picture. One may pass over the bar of a block or an anchor
   that it isn't fixed to, and the bar is then drawn with a gap. Lengths aren't to scale.
 - The bars that compare the horse's walk with the log's meter are to one scale, except that a bar
   is never shorter than a pixel.
+- Travel is rounded toward zero, whether it's ahead or back. So something that moves less than a
+  tenth of a meter shows `0.0 m`, and only what doesn't move at all `stands still`.
+- The log and the horse can be one of a pair that meets. A pair gets one line, however many strands
+  join it.
+- A start is labeled with one decimal, as `at -3.0 m`. The log has no such label.
+- With distances, nothing in the picture stands above or below anything else, even in a tie. The
+  lines under "Balance at each moving block" keep the order that they have without distances.
+- If several `at` lines are missing, the message names them all.
 - The same file always gives the same sheet.
 - A refused rig leaves the `--out` file as it was. `--out` may not name the rig file, or an exact
   copy of it, even if the rig comes on standard input.
