@@ -1,4 +1,4 @@
-// A rig as the logger lists it: what there is, and the route of each rope. It has no positions.
+// A rig as the logger lists it: what there is, the route of each rope and any distances.
 
 // The two directions along the line of the pull. The log moves ahead.
 pub type Side = behind | ahead
@@ -12,7 +12,14 @@ pub data Body { name: Text, kind: Kind }
 // goes round a wheel of its own on each of the others.
 pub data Rope { name: Text, route: List<Size> }
 
-pub data Rig { title: Text, bodies: List<Body>, ropes: List<Rope> }
+// In tenths of a meter, ahead of where the log starts.
+pub type Distance = Int where -10_000 <= it <= 10_000
+pub type Haul = Distance where it > 0
+
+// Where each body starts, and how far the log has to go.
+pub data Distances { starts: List<Distance>, haul: Haul? }
+
+pub data Rig { title: Text, bodies: List<Body>, ropes: List<Rope>, distances: Distances? = none }
 
 // Every rig's bodies begin with these two.
 pub const log = 0

@@ -1,6 +1,8 @@
 // Reads the text in which a logger lists a rig. README.md describes it.
 import unicode
-import ./rig { Body, Kind, Rig, Rope, horse, is_route, lists_log_and_horse }
+import ./rig {
+  Body, Distance, Distances, Haul, Kind, Rig, Rope, horse, is_route, lists_log_and_horse, log,
+}
 
 // `line` is none for a mistake in the file as a whole.
 pub data Mistake { line: Int?, message: Text }
@@ -11,6 +13,8 @@ const default_title = "Pulley rigging"
 type ListedRope { line: Int, name: Text, stops: List<Text> }
   claim @stops.size >= 2
 
+type ListedStart { line: Int, name: Text, distance: Distance }
+
 type Listing {
   title: Text? = none,
   bodies: List<Body> = [],
@@ -18,6 +22,8 @@ type Listing {
   body_by_key: Map<Text, Size> = Map(),
   ropes: List<ListedRope> = [],
   rope_keys: Set<Text> = Set(),
+  start_by_key: Map<Text, ListedStart> = Map(),
+  haul: Haul? = none,
 }
   claim @body_lines.size == @bodies.size
   claim every _, body in @body_by_key { body < @bodies.size }
@@ -32,6 +38,21 @@ fn read_name(text: Str, line: Int) -> Text {
   }
 
   name
+}
+
+fn parse_distance(text: Str) -> Distance? {
+  (meters, decimal) = text.trim_prefix("-").cut('.')
+  tenth = decimal else "0"
+  if meters.is_empty() or tenth.size != 1 { return none }
+  tenths = try Distance.of(try "{meters}{tenth}".parse_digits(10))
+  if text.starts_with("-") { -tenths } else { tenths }
+}
+
+fn read_distance(text: Str, line: Int) -> Distance {
+  parse_distance(text) else fail Mistake {
+    line,
+    message: "a distance is a number from -1000 to 1000 with at most one decimal, not '{text}'",
+  }
 }
 
 fn Listing.add_body(edit self, take name: Text, kind: Kind, line: Int?) {
@@ -74,6 +95,25 @@ fn Listing.add_rope(edit self, text: Str, line: Int) {
   @ropes.push(ListedRope { line, name, stops })
 }
 
+fn Listing.add_start(edit self, text: Str, line: Int) {
+  (before, some(meters)) = text.cut(':')
+    else fail Mistake { line, message: "write a start as 'at NAME: METERS'" }
+  name = read_name(before, line)
+  key = unicode.name_key(name)
+  if @start_by_key.has(key) {
+    fail Mistake { line, message: "there's already an 'at' line for '{name}'" }
+  }
+
+  @start_by_key[key] = ListedStart { line, name, distance: read_distance(meters.trim(), line) }
+}
+
+fn Listing.add_haul(edit self, text: Str, line: Int) {
+  if @haul is not none { fail Mistake { line, message: "there's already a haul" } }
+  haul = Haul.of(read_distance(text, line))
+    else fail Mistake { line, message: "the haul has to be above 0" }
+  @haul = haul
+}
+
 fn Listing.add_line(edit self, raw: Str, line: Int) {
   claim if succeeds and lists_log_and_horse(old @bodies) { lists_log_and_horse(@bodies) }
 
@@ -94,11 +134,18 @@ fn Listing.add_line(edit self, raw: Str, line: Int) {
     "anchor" => @add_anchor(rest, line)
     "block" => @add_body(read_name(rest, line), :block, line)
     "rope" => @add_rope(rest, line)
+    "at" => @add_start(rest, line)
+    "haul" => @add_haul(rest, line)
     else => fail Mistake {
       line,
       message: "a line begins with title, anchor, block or rope, not '{keyword}'",
     }
   }
+}
+
+fn Listing.body_named(self, name: Str, line: Int) -> Size {
+  @body_by_key.get(unicode.name_key(name))
+    else fail Mistake { line, message: "'{name}' isn't listed as an anchor or a block" }
 }
 
 fn Listing.route_of(self, rope: ListedRope) -> List<Size> {
@@ -107,8 +154,7 @@ fn Listing.route_of(self, rope: ListedRope) -> List<Size> {
   line = rope.line
   var route = List<Size>()
   for at, stop in rope.stops {
-    body = @body_by_key.get(unicode.name_key(stop))
-      else fail Mistake { line, message: "'{stop}' isn't listed as an anchor or a block" }
+    body = @body_named(stop, line)
     if route.last() == body {
       fail Mistake { line, message: "rope '{rope.name}' goes from '{stop}' straight back to it" }
     }
@@ -121,6 +167,33 @@ fn Listing.route_of(self, rope: ListedRope) -> List<Size> {
   }
 
   route
+}
+
+// Returns none if the file has neither an `at` line nor a haul.
+fn Listing.distances(self) -> Distances? {
+  if @start_by_key.is_empty() and @haul is none { return none }
+
+  var given = Map<Size, Distance>()
+  given[log] = 0
+  for _, start in @start_by_key {
+    body = @body_named(start.name, start.line)
+    if body == log {
+      fail Mistake { line: start.line, message: "the log is always at 0, so it has no 'at' line" }
+    }
+
+    given[body] = start.distance
+  }
+
+  var starts = List<Distance>(), missing = List<Text>()
+  for index, body in @bodies {
+    if given.get(index) is some(start) { starts.push(start) } else { missing.push("'{body.name}'") }
+  }
+
+  if not missing.is_empty() {
+    fail Mistake { line: none, message: "there's no 'at' line for {missing.join(" or ")}" }
+  }
+
+  Distances { starts, haul: @haul }
 }
 
 fn Listing.finish(self) -> Rig {
@@ -151,7 +224,7 @@ fn Listing.finish(self) -> Rig {
     }
   }
 
-  Rig { title: @title else default_title, bodies: @bodies, ropes }
+  Rig { title: @title else default_title, bodies: @bodies, ropes, distances: @distances() }
 }
 
 pub fn parse(bytes: [u8]) -> Rig {

@@ -50,3 +50,64 @@ test "says what's wrong with the routes" {
   expect mistake_in("rope a: log > horse; block spare") == "2: no rope reaches 'spare'"
   expect parse([u8(0xff)]) fails Mistake { line: none, message: "the file isn't UTF-8 text" }
 }
+
+test "reads distances from anywhere in the file, in tenths of a meter" {
+  text = "HAUL 8\nAt Big  Oak : 12.5\nanchor big oak\nrope line: log > big oak > horse\nat horse:-3"
+  expect parse(text).distances == Distances { starts: [0, -30, 125], haul: 80 }
+  expect parse(text.replace("HAUL 8", "")).distances
+    == Distances { starts: [0, -30, 125], haul: none }
+  expect parse("rope trace: log > horse").distances is none
+}
+
+test "reads every distance from -1000 to 1000" {
+  for tenths in 0..=10_000 {
+    text = "{tenths / 10}.{tenths % 10}"
+    expect parse_distance(text) == tenths and parse_distance("-{text}") == -tenths
+  }
+
+  expect parse_distance("-1000") == -10_000
+  expect parse_distance("{"0".repeat(40)}7") == 70
+}
+
+test "any other number is a mistake" {
+  bad = each(
+    "",
+    "-",
+    ".",
+    ".5",
+    "-.5",
+    "5.",
+    "1.25",
+    "1.50",
+    "1.2.3",
+    "1.-",
+    "+1",
+    "--1",
+    "- 1",
+    "1,5",
+    "1e2",
+    "1_0",
+    "8 m",
+    "٣",
+    "1.٣",
+    "1000.1",
+    "-1000.1",
+    "1001",
+    "18446744073709551617",
+  )
+  expect mistake_in("rope a: log > horse; {each("at horse:", "haul")} {bad}")
+    == "2: a distance is a number from -1000 to 1000 with at most one decimal, not '{bad}'"
+}
+
+test "says what's wrong with the distances" {
+  rig = "anchor oak; rope a: log > oak > horse"
+  expect mistake_in("{rig}; at oak 5") == "3: write a start as 'at NAME: METERS'"
+  expect mistake_in("{rig}; at : 5") == "3: a name is missing"
+  expect mistake_in("{rig}; at oak: 5; at OAK: 5") == "4: there's already an 'at' line for 'OAK'"
+  expect mistake_in("{rig}; haul 5; haul 5") == "4: there's already a haul"
+  expect mistake_in("{rig}; haul {each("0", "-0.0", "-2")}") == "3: the haul has to be above 0"
+  expect mistake_in("{rig}; at a: 5") == "3: 'a' isn't listed as an anchor or a block"
+  expect mistake_in("{rig}; at Log: 0") == "3: the log is always at 0, so it has no 'at' line"
+  expect mistake_in("{rig}; at horse: 5") == "0: there's no 'at' line for 'oak'"
+  expect mistake_in("{rig}; haul 5") == "0: there's no 'at' line for 'horse' or 'oak'"
+}
