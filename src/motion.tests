@@ -46,6 +46,22 @@ pub fn motion_of(proposal: Proposal) -> Motion? {
   motion
 }
 
+// Returns how far ahead a body goes, and how far the log goes meanwhile, or none if the ropes don't
+// tie the one to the other.
+pub fn rate_of(proposal: Proposal, body: Size) -> (Int, Int)? {
+  if body == log { return (1, 1) }
+  if proposal.rig.bodies[body].kind is :anchor(_) { return (0, 1) }
+
+  var rows = stretches(proposal)
+  for index, other in proposal.rig.bodies {
+    if index != body and other.kind is :block | :horse { rows = without_block(rows, index) }
+  }
+
+  tie = try rows.first_where(row => row[body] != 0)
+  factor = tie[body].gcd(tie[log]) * tie[body].sign()
+  (-tie[log] / factor, tie[body] / factor)
+}
+
 // The length of the horse's walk for each meter of the log's, as a sheet writes it.
 pub fn Motion.meters(self) -> Text {
   if @log == 1 { "{@horse.abs()}" } else { "{@horse.abs()}/{@log}" }

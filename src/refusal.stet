@@ -11,6 +11,7 @@ pub type Refusal =
   | no_place(block: Text, other: Text)
   | rope_idle(rope: Text)
   | log_not_pulled
+  | free_to_slide(block: Text)
 
 fn cannot_balance(block: Str, reason: Str) -> Text { "block '{block}' can't balance: {reason}" }
 
@@ -37,5 +38,7 @@ pub fn Refusal.message(self) -> Text {
     }
     :rope_idle(rope) => "nothing pulls rope '{rope}': it meets neither a block nor the horse"
     :log_not_pulled => "no rope reaches the log"
+    :free_to_slide(block) =>
+      "block '{block}' is free to slide: the ropes don't set how far it travels"
   }
 }
