@@ -195,7 +195,7 @@ fn is_true_of(rig: Rig, refusal: Refusal) -> Bool {
       rig.ropes[rope_named(rig, name)].route.all(stop => rig.bodies[stop].kind is :log | :anchor(_))
     }
     :log_not_pulled => not rig.ropes.any(rope => rope.route.has(log))
-    :free_to_slide(_) => false  // That's never why a rig can't balance.
+    :wrong_start(..) | :free_to_slide(_) => false  // These are never why a rig can't balance.
   }
 }
 

@@ -1,4 +1,5 @@
 // The reasons why a well-written rig can't be drawn. Each holds the names to show the logger.
+import ./rig { Side }
 
 pub type Refusal =
   | wrong_side(rope: Text, from: Text, to: Text)
@@ -11,6 +12,7 @@ pub type Refusal =
   | no_place(block: Text, other: Text)
   | rope_idle(rope: Text)
   | log_not_pulled
+  | wrong_start(rope: Text, from: Text, to: Text, side: Side)
   | free_to_slide(block: Text)
 
 fn cannot_balance(block: Str, reason: Str) -> Text { "block '{block}' can't balance: {reason}" }
@@ -38,6 +40,10 @@ pub fn Refusal.message(self) -> Text {
     }
     :rope_idle(rope) => "nothing pulls rope '{rope}': it meets neither a block nor the horse"
     :log_not_pulled => "no rope reaches the log"
+    :wrong_start(rope, from, to, side) => {
+      "rope '{rope}' can't run from '{from}' to '{to}': for the way that it pulls, '{to}' has to "
+        + "start {if side == :ahead { "ahead of" } else { "behind" }} '{from}'"
+    }
     :free_to_slide(block) =>
       "block '{block}' is free to slide: the ropes don't set how far it travels"
   }

@@ -1,7 +1,7 @@
 // Rigs for the tests of every module.
 import random
 import ./balance { Balanced }
-import ./rig { Rig }
+import ./rig { Distance, Distances, Haul, Rig, log }
 import ./rig_file
 import ./solver
 
@@ -119,6 +119,41 @@ pub fn random_compound(seed: u64) -> Balanced {
     if stages_left == 1 { return balanced }
     if balanced.horse_heading() == :ahead { (routes, stages_left) = (joined, stages_left - 1) }
   }
+}
+
+// Solves a rig with distances, such as "at a: 2; at horse: 5; haul 3".
+pub fn paced(routes: Str, lines: Str) -> Balanced {
+  rig = rig_file.parse(rig_text(routes) + lines.replace("; ", "\n")) catch e {
+    panic("{e.message}")
+  }
+
+  solver.solve(rig) catch refusal { panic("{routes}: {refusal.message()}") }
+}
+
+// Gives a rig distances that start every strand the right way round, and are otherwise in no order.
+// They're often close, so that there are ties.
+pub fn random_paced(balanced: Balanced, seed: u64) -> Balanced {
+  var rng = random.new(seed), rig = copy balanced.proposal.rig
+  places = balanced.proposal.places
+  spread = if rng.below(2) == 0 { 3 } else { 200 }
+  var starts = List.filled_by(places.size, _ => Int(rng.below(3 * spread)))
+  for body in List.filled_by(places.size, body => body).sorted_by(body => places[body]) {
+    for rope in rig.ropes {
+      for at in 1..rope.route.size {
+        ends = rope.route[at - 1..=at].sorted_by(stop => places[stop])
+        if ends[1] == body and starts[body] <= starts[ends[0]] {
+          starts[body] = starts[ends[0]] + 1 + rng.below(spread)
+        }
+      }
+    }
+  }
+
+  rig.distances = Distances {
+    starts: starts.map(start => Distance(start - starts[log])),
+    haul: Haul.of(rng.below(2) * (1 + rng.below(spread))),
+  }
+
+  solver.solve(rig) catch refusal { panic("{refusal.message()}") }
 }
 
 test "compound rigs are far larger than the others" {

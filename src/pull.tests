@@ -1,0 +1,179 @@
+import random
+import ./fraction
+import ./motion { rate_of }
+import ./rig { Rig, Side }
+import ./samples { paced, random_balanced, random_compound, random_paced }
+import ./solver
+
+// Gives the log's exact travel in tenths of a meter and the ending, or the refusal.
+fn outcome(routes: Str, lines: Str) -> Text {
+  balanced = paced(routes, lines)
+  bodies = balanced.proposal.rig.bodies
+  pull = Pull.of(balanced) catch refusal { return refusal.message() }
+  match pull else panic("it has distances") {
+    :endless => "endless"
+    :hauled(travel) => "{fraction.Fraction(travel.moves[log], travel.parts)} hauled"
+    :stopped(travel, meetings) => {
+      names = meetings.map(pair => "{bodies[pair.back].name}-{bodies[pair.front].name}")
+      "{fraction.Fraction(travel.moves[log], travel.parts)} {names.join(" ")}"
+    }
+  }
+}
+
+test "the haul or a meeting ends the pull, whichever comes first" {
+  (luff, starts) = ("log a, a oak a horse", "at a: 2; at oak: 20; at horse: 6")
+  expect outcome(luff, starts) == "180 a-oak"
+  expect outcome(luff, "{starts}; haul 17.9") == "179 hauled"
+  expect outcome(luff, "{starts}; haul 18") == "180 hauled"
+  expect outcome(luff, "{starts}; haul 18.1") == "180 a-oak"
+  expect outcome("log horse", "at horse: 3") == "endless"
+  expect outcome("log horse", "at horse: 3; haul 1000") == "10000 hauled"
+}
+
+test "the log can meet something too, and the travel is exact" {
+  expect outcome("log oak horse", "at oak: 9; at horse: -1000") == "90 log-oak"
+  expect outcome(
+    "log a stump a, a b, oak b horse",
+    "at stump: -1; at a: 1; at b: 2; at oak: 3; at horse: 4",
+  ) == "15 log-a"
+  expect outcome("log a, a oak b, oak a b horse", "at a: 1; at b: 1.1; at oak: 3; at horse: 0")
+    == "1/2 a-b"
+}
+
+test "pairs that meet at once are named once each, in the order of their first strands" {
+  starts = "at a: 1; at oak: 5; at elm: 5; at horse: 2"
+  expect outcome("log a, oak a elm a oak a horse", starts) == "40 a-oak a-elm"
+  expect outcome("log a, elm a oak a elm a horse", starts) == "40 a-elm a-oak"
+}
+
+test "things that no strand joins pass each other" {
+  expect outcome("log a, oak a horse", "at a: 1; at oak: 5; at horse: 2") == "40 a-oak"
+}
+
+test "the first strand that starts wrongly is refused, before a block that slides" {
+  reason = "for the way that it pulls,"
+  expect outcome("log a, a oak a horse", "at a: {each(20, 21)}; at oak: 20; at horse: 6")
+    == "rope 'r2' can't run from 'a' to 'oak': {reason} 'oak' has to start ahead of 'a'"
+  expect outcome("log oak horse", "at oak: 20; at horse: {each(20, 21)}")
+    == "rope 'r1' can't run from 'oak' to 'horse': {reason} 'horse' has to start behind 'oak'"
+  expect outcome("a log b a, b horse", "at a: 2; at b: 5; at horse: 5").starts_with("rope 'r2'")
+  expect outcome("a log b a, b horse", "at a: 2; at b: 5; at horse: 8").starts_with("block 'a'")
+}
+
+// The rest compare the pull with a slow model, which tries it out. It stands every body where it
+// would be once the log has gone `top` / `bottom` tenths of a meter, and measures each strand.
+data Trial { rig: Rig, starts: List<Distance>, rates: List<(Int, Int)> }
+
+// The unit is the same for all the bodies, and is the last item.
+fn Trial.places_at(self, top: Int, bottom: Int) -> (List<Int>, Int) {
+  var unit = 1
+  for (_, per) in @rates { unit *= per / per.gcd(unit) }
+  places = List.filled_by(@starts.size, body => {
+    (ahead, per) = @rates[body]
+    @starts[body] * unit * bottom + ahead * (unit / per) * top
+  })
+
+  (places, unit * bottom)
+}
+
+// Expects each rope to have its length, and no strand to be turned round. Returns those that have
+// shrunk to nothing.
+fn Trial.meetings_at(self, top: Int, bottom: Int) -> List<Pair> {
+  (places, unit) = @places_at(top, bottom)
+  var meetings = List<Pair>()
+  for rope in @rig.ropes {
+    var was = 0, now = 0
+    for at in 1..rope.route.size {
+      ends = rope.route[at - 1..=at].sorted_by(stop => @starts[stop])
+      (back, front) = (ends[0], ends[1])
+      expect places[back] <= places[front]
+      if places[back] == places[front] { meetings.push_unique(Pair { back, front }) }
+      was += @starts[front] - @starts[back]
+      now += places[front] - places[back]
+    }
+
+    expect now == was * unit
+  }
+
+  meetings
+}
+
+// Returns the kind of ending, having checked the pull against the model.
+fn compare(balanced: Balanced) -> Text {
+  rig = balanced.proposal.rig
+  Distances { starts, haul } = rig.distances else panic("it has distances")
+  pull = Pull.of(balanced) catch :free_to_slide(_) { return "slides" }
+  rates =
+    List.filled_by(starts.size, body => rate_of(balanced.proposal, body) else panic("it slides"))
+  trial = Trial { rig, starts, rates }
+  (travel, meetings) = match pull else panic("it has distances") {
+    :endless => {
+      expect haul is none and trial.meetings_at(1_000_000_000, 1) == []
+      return "endless"
+    }
+    :hauled(travel) => (travel, List<Pair>())
+    :stopped(travel, meetings) => (travel, meetings)
+  }
+
+  moves = travel.moves.map(moved => moved.to_int() else panic("it's too far"))
+  (top, bottom) = (moves[log], travel.parts.to_int() else panic("it's too fine"))
+  expect top > 0 and bottom > 0
+  for body, (ahead, per) in rates { expect moves[body] * per == top * ahead }
+  for sevenths in 0..7 { expect trial.meetings_at(top * sevenths, bottom * 7) == [] }
+
+  met = trial.meetings_at(top, bottom)
+  if pull is some(:hauled(_)) {
+    expect haul is some(wanted) and top == wanted * bottom
+    return if met.is_empty() { "hauled" } else { "just hauled" }
+  }
+
+  expect meetings == met and not met.is_empty()
+  if haul is some(wanted) { expect top < wanted * bottom }
+  if met.size > 1 { "several meet" } else if haul is none { "meet" } else { "short" }
+}
+
+test "agrees with the model, for every kind of ending" {
+  var endings = Set<Text>()
+  for seed in 0..100 {
+    balanced = random_balanced(u64(seed))
+    for pacing in 0..20 {
+      endings.add(compare(random_paced(balanced, u64(20 * seed + pacing))))
+    }
+  }
+
+  expect endings.has_all(Set<Text>.of([
+    "endless", "hauled", "just hauled", "several meet", "meet", "short",
+  ]))
+}
+
+test "agrees with the model on any rig" (seed: u64, is_compound: Bool) {
+  balanced = if is_compound { random_compound(seed) } else { random_balanced(seed) }
+  _ = compare(random_paced(balanced, seed))
+}
+
+test "a start that's moved is refused just if it spoils a strand, and the first is named" (
+  seed: u64,
+) {
+  var rng = random.new(seed), rig = copy random_paced(random_balanced(seed), seed).proposal.rig
+  edit distances = rig.distances else panic("it has distances")
+  right = copy distances.starts
+  distances.starts[1 + rng.below(right.size - 1)] = right[rng.below(right.size)]
+  starts = copy distances.starts
+
+  var spoiled = List<Refusal>()
+  for rope in rig.ropes {
+    for at in 1..rope.route.size {
+      (from, to) = (rope.route[at - 1], rope.route[at])
+      side: Side = if right[to] > right[from] { :ahead } else { :behind }
+      if (starts[to] - starts[from]).sign() == side.sign() { continue }
+      spoiled.push(:wrong_start(rope.name, rig.bodies[from].name, rig.bodies[to].name, side))
+    }
+  }
+
+  var refused: Refusal? = none
+  _ = Pull.of(solver.solve(rig)) catch refusal {
+    if refusal is not :free_to_slide(_) { refused = refusal }
+  }
+
+  expect refused == spoiled.first()
+}
