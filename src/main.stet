@@ -3,6 +3,7 @@ import cli
 import io
 import system
 import ./arrange
+import ./pull { Pull }
 import ./refusal
 import ./rig_file
 import ./sheet
@@ -44,8 +45,9 @@ fn run(options: Options) {
   if output is some(path) and holds_rig(path, rig_bytes) { fail OutputIsInput {} }
 
   balanced = solver.solve(rig)
+  one_pull = Pull.of(balanced)
   result = if options.text {
-    summary.summarize(balanced)
+    summary.summarize(balanced, one_pull)
   } else {
     sheet.draw_sheet(balanced, arrange.arrange(balanced.proposal))
   }

@@ -4,7 +4,7 @@ import big { Integer }
 import ./balance { Balanced, Proposal }
 import ./gearing
 import ./refusal { Refusal }
-import ./rig { Distance, Distances, log }
+import ./rig { Distance, Distances, Haul, log }
 
 // The two ends of a strand. `back` starts further back.
 pub data Pair { back: Size, front: Size }
@@ -83,4 +83,20 @@ pub fn Pull.of(balanced: Balanced) -> Pull? {
   meetings =
     pairs.filter(pair => travel.is_exactly(pair.closing(travel.moves), pair.gap(distances.starts)))
   :stopped(travel, meetings)
+}
+
+// How many whole tenths of a meter a body goes, whichever way that is.
+pub fn Travel.tenths(self, body: Size) -> Integer {
+  division = @moves[body].abs().div_rem_floor(@parts) else panic("a tenth has some parts")
+  division.quotient
+}
+
+// A haul is a whole number of tenths, so rounding the log's travel down rounds this up.
+pub fn Travel.shortfall(self, haul: Haul) -> Integer { Integer.from_int(haul).sub(@tenths(log)) }
+
+// In tenths of a meter.
+pub fn rope_length(route: [Size], starts: [Distance]) -> Int {
+  var length = 0
+  for at in 1..route.size { length += (starts[route[at]] - starts[route[at - 1]]).abs() }
+  length
 }

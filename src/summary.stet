@@ -1,5 +1,6 @@
 // A solved rig as plain text.
 import ./balance { Balanced }
+import ./pull { Pull }
 import ./wording
 
 fn section(heading: Str, lines: [Text]) -> Text {
@@ -7,7 +8,7 @@ fn section(heading: Str, lines: [Text]) -> Text {
   "\n{heading}\n  {lines.join("\n  ")}\n"
 }
 
-pub fn summarize(balanced: Balanced) -> Text {
+pub fn summarize(balanced: Balanced, pull: Pull? = none) -> Text {
   claim result.contains("This sheet assumes parallel ropes and no friction.")
   claim result.contains("It gives no safe working load.")
 
@@ -27,5 +28,6 @@ pub fn summarize(balanced: Balanced) -> Text {
     + section("Tension in each rope", ropes)
     + section("Load on each anchor", anchors)
     + section(wording.balance_heading, wording.block_balances(balanced))
+    + wording.pull_sections(rig, pull).map(part => section(part.heading, part.lines)).join("")
     + "\n{wording.unit_key}\n{wording.notice}\n"
 }

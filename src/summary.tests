@@ -1,5 +1,6 @@
 import ./motion { motion_of }
-import ./samples { random_balanced, rig_of }
+import ./rig { horse, log }
+import ./samples { paced, random_balanced, random_paced, rig_of }
 import ./solver
 
 test "lists the blocks from the log forward, with the pulls on each" {
@@ -55,4 +56,72 @@ test "gives each rope and anchor its own number, and the walk that the ropes cal
   expect lines[1] == "Advantage {moved.horse.abs()} : {moved.log}"
   expect lines[2]
     == "For each meter the log moves, the horse walks {moved.meters()} m the {way} way."
+}
+
+test "travel is rounded toward zero, and the shortfall up" {
+  balanced =
+    paced("log a, a oak b, oak a b horse", "at a: 1; at b: 1.1; at oak: 3; at horse: -0.5; haul 1")
+  expect summarize(balanced, Pull.of(balanced)).contains("""
+    One pull
+      log: 0.0 m ahead
+      a: 0.0 m ahead
+      b: 0.0 m back
+      horse: 0.2 m back
+      The pull ends when a meets b.
+      The log is still 1.0 m short.
+    """)
+}
+
+fn as_meters(tenths: Int) -> Text { "{tenths / 10}.{tenths % 10} m" }
+
+test "distances only add two sections, which show the pull and the ropes' lengths" (seed: u64) {
+  plain = random_balanced(seed)
+  balanced = random_paced(plain, seed)
+  rig = balanced.proposal.rig
+  distances = rig.distances else panic("it has distances")
+  pull = Pull.of(balanced) catch :free_to_slide(_) { return }
+
+  var added = "One pull\n"
+  if pull is some(:hauled(travel) | :stopped(travel, _)) {
+    moves = travel.moves.map(moved => moved.to_int() else panic("it's too far"))
+    parts = travel.parts.to_int() else panic("it's too fine")
+    blocks =
+      List.filled_by(moves.size, body => body).filter(body => rig.bodies[body].kind == :block)
+    for body in [log] + blocks + [horse] {
+      way =
+        "{as_meters(moves[body].abs() / parts)} {if moves[body] > 0 { "ahead" } else { "back" }}"
+      added.add(
+        "  {rig.bodies[body].name}: {if moves[body] == 0 { "stands still" } else { way }}\n"
+      )
+    }
+
+    if pull is some(:stopped(_, meetings)) {
+      for pair in meetings {
+        (back, front) = (rig.bodies[pair.back].name, rig.bodies[pair.front].name)
+        added.add("  The pull ends when {back} meets {front}.\n")
+      }
+
+      if distances.haul is some(haul) {
+        added.add(
+          "  The log is still {as_meters((haul * parts - moves[log]).ceil_div(parts))} short.\n"
+        )
+      }
+    } else {
+      added.add("  The log makes its haul in one pull.\n")
+    }
+  } else {
+    added.add("  Nothing in the rig ends the pull.\n")
+  }
+
+  added.add("\nLength of each rope, without knots or turns\n")
+  for rope in rig.ropes {
+    stops = rope.route.map(stop => distances.starts[stop])
+    strands = List.filled_by(
+      stops.size - 1,
+      at => max(stops[at], stops[at + 1]) - min(stops[at], stops[at + 1]),
+    )
+    added.add("  {rope.name}: {as_meters(strands.sum())}\n")
+  }
+
+  expect summarize(balanced, pull) == summarize(plain).replace("P is the", "{added}\nP is the")
 }

@@ -1,7 +1,11 @@
 // The sentences that both the sheet and the text summary use.
+import big { Integer }
 import ./balance { Balanced }
 import ./fraction { Fraction }
-import ./rig { Side }
+import ./pull { Pull, Travel, rope_length }
+import ./rig { Distances, Rig, Side, horse, log }
+
+pub data Section { heading: Text, lines: List<Text> }
 
 pub const notice =
   "This sheet assumes parallel ropes and no friction. It gives no safe working load."
@@ -67,4 +71,62 @@ pub fn block_balances(balanced: Balanced) -> List<Text> {
     ahead = pulls_toward(balanced, block, :ahead)
     "{inline_name(bodies[block].name)}: {behind} behind = {ahead} ahead"
   })
+}
+
+fn meters(tenths: Integer) -> Text {
+  digits = tenths.abs().decimal().pad_start(2, '0')
+  point = digits.size - 1
+  "{if tenths.negative { "-" } else { "" }}{digits[..point]}.{digits[point..]} m"
+}
+
+fn travel_lines(rig: Rig, travel: Travel) -> List<Text> {
+  var movers: List<Size> = [log]
+  for index, body in rig.bodies {
+    if body.kind == :block { movers.push(index) }
+  }
+
+  movers.push(horse)
+  movers.map(body => {
+    name = inline_name(rig.bodies[body].name)
+    match travel.moves[body].sign() {
+      0 => "{name}: stands still"
+      1 => "{name}: {meters(travel.tenths(body))} ahead"
+      else => "{name}: {meters(travel.tenths(body))} back"
+    }
+  })
+}
+
+fn pull_lines(rig: Rig, distances: Distances, pull: Pull) -> List<Text> {
+  match pull {
+    :endless => ["Nothing in the rig ends the pull."]
+    :hauled(travel) => travel_lines(rig, travel) + ["The log makes its haul in one pull."]
+    :stopped(travel, meetings) => {
+      var lines = travel_lines(rig, travel)
+      for pair in meetings {
+        (back, front) = (rig.bodies[pair.back].name, rig.bodies[pair.front].name)
+        lines.push("The pull ends when {back} meets {front}.")
+      }
+
+      if distances.haul is some(haul) {
+        lines.push("The log is still {meters(travel.shortfall(haul))} short.")
+      }
+
+      lines
+    }
+  }
+}
+
+// `pull` has to be this rig's. A rig that has no distances has none, and gets no sections.
+pub fn pull_sections(rig: Rig, pull: Pull?) -> List<Section> {
+  shown = pull else return []
+  distances = rig.distances else panic("a pull comes from distances")
+  lengths = rig.ropes.map(rope => {
+    length = Integer.from_int(rope_length(rope.route, distances.starts))
+    "{inline_name(rope.name)}: {meters(length)}"
+  })
+
+  [
+    Section { heading: "One pull", lines: pull_lines(rig, distances, shown) },
+    Section { heading: "Length of each rope, without knots or turns", lines: lengths },
+  ]
 }

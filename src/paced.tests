@@ -1,0 +1,313 @@
+// Whole sheets and refusals for rigs with distances, from the real main on a simulated machine.
+import server/scenarios { CommandResult, run_command }
+import ./main
+
+fn expect_result(rig: Str, expected: CommandResult) {
+  scenarios.run(main.main, autostart: false, () => {
+    expect run_command("--text", input: rig) == expected
+  })
+}
+
+test "a pull that falls short of its haul" with scenarios {
+  rig = """
+    title Tackle on tackle
+
+    anchor big oak
+    anchor hemlock
+    anchor old pine: behind
+    block first runner
+    block second runner
+
+    rope choker: log > first runner
+    rope main: big oak > first runner > second runner
+    rope fall: second runner > hemlock > second runner > hemlock > old pine > horse
+    at first runner: 1.5
+    at second runner: 4
+    at hemlock: 15.5
+    at big oak: 25
+    at old pine: -3
+    at horse: 5
+    haul 8
+    """
+
+  sheet = """
+    Tackle on tackle
+    Advantage 6 : 1
+    For each meter the log moves, the horse walks 6 m the same way.
+
+    Tension in each rope
+      choker: 6 P
+      main: 3 P
+      fall: 1 P
+
+    Load on each anchor
+      big oak: 3 P
+      hemlock: 4 P
+      old pine: 2 P
+
+    Balance at each moving block
+      first runner: 6 P (choker) behind = 2 × 3 P (main) ahead
+      second runner: 3 P (main) behind = 3 × 1 P (fall) ahead
+
+    One pull
+      log: 5.7 m ahead
+      first runner: 5.7 m ahead
+      second runner: 11.5 m ahead
+      horse: 34.5 m ahead
+      The pull ends when second runner meets hemlock.
+      The log is still 2.3 m short.
+
+    Length of each rope, without knots or turns
+      choker: 1.5 m
+      main: 26.0 m
+      fall: 61.0 m
+
+    P is the horse's pull.
+    This sheet assumes parallel ropes and no friction. It gives no safe working load.
+
+    """
+
+  expect_result(rig, CommandResult { stdout: sheet })
+}
+
+test "a pull with no haul, in which a block and the horse go back" with scenarios {
+  rig = """
+    title Spanish burton
+
+    anchor big oak
+    block lower block
+    block flying block
+
+    rope choker: log > lower block
+    rope runner: lower block > big oak > flying block
+    rope fall: big oak > lower block > flying block > horse
+    at lower block: 1
+    at flying block: 18
+    at big oak: 20
+    at horse: 12
+    """
+
+  sheet = """
+    Spanish burton
+    Advantage 4 : 1
+    For each meter the log moves, the horse walks 4 m the opposite way.
+
+    Tension in each rope
+      choker: 4 P
+      runner: 2 P
+      fall: 1 P
+
+    Load on each anchor
+      big oak: 5 P
+
+    Balance at each moving block
+      lower block: 4 P (choker) behind = 2 P (runner) + 2 × 1 P (fall) ahead
+      flying block: 2 × 1 P (fall) behind = 2 P (runner) ahead
+
+    One pull
+      log: 8.5 m ahead
+      lower block: 8.5 m ahead
+      flying block: 8.5 m back
+      horse: 34.0 m back
+      The pull ends when lower block meets flying block.
+
+    Length of each rope, without knots or turns
+      choker: 1.0 m
+      runner: 21.0 m
+      fall: 42.0 m
+
+    P is the horse's pull.
+    This sheet assumes parallel ropes and no friction. It gives no safe working load.
+
+    """
+
+  expect_result(rig, CommandResult { stdout: sheet })
+}
+
+test "a haul that's made just as the blocks meet" with scenarios {
+  rig = """
+    title Luff tackle on a stuck log
+
+    anchor big oak
+    block runner
+
+    rope choker: log > runner
+    rope fall: runner > big oak > runner > horse
+    haul 18
+    at runner: 2
+    at big oak: 20
+    at horse: 6
+    """
+
+  sheet = """
+    Luff tackle on a stuck log
+    Advantage 3 : 1
+    For each meter the log moves, the horse walks 3 m the same way.
+
+    Tension in each rope
+      choker: 3 P
+      fall: 1 P
+
+    Load on each anchor
+      big oak: 2 P
+
+    Balance at each moving block
+      runner: 3 P (choker) behind = 3 × 1 P (fall) ahead
+
+    One pull
+      log: 18.0 m ahead
+      runner: 18.0 m ahead
+      horse: 54.0 m ahead
+      The log makes its haul in one pull.
+
+    Length of each rope, without knots or turns
+      choker: 2.0 m
+      fall: 40.0 m
+
+    P is the horse's pull.
+    This sheet assumes parallel ropes and no friction. It gives no safe working load.
+
+    """
+
+  expect_result(rig, CommandResult { stdout: sheet })
+}
+
+test "a block that stands still, and two pairs that meet at once" with scenarios {
+  rig = """
+    anchor oak
+    anchor elm
+    block lead
+    block runner
+    rope choker: log > runner
+    rope strap: lead > oak
+    rope fall: elm > runner > lead > horse
+    at oak: 16
+    at elm: 15
+    at lead: 15
+    at runner: 0.5
+    at horse: 10
+    """
+
+  sheet = """
+    Pulley rigging
+    Advantage 2 : 1
+    For each meter the log moves, the horse walks 2 m the opposite way.
+
+    Tension in each rope
+      choker: 2 P
+      strap: 2 P
+      fall: 1 P
+
+    Load on each anchor
+      oak: 2 P
+      elm: 1 P
+
+    Balance at each moving block
+      runner: 2 P (choker) behind = 2 × 1 P (fall) ahead
+      lead: 2 × 1 P (fall) behind = 2 P (strap) ahead
+
+    One pull
+      log: 14.5 m ahead
+      lead: stands still
+      runner: 14.5 m ahead
+      horse: 29.0 m back
+      The pull ends when runner meets elm.
+      The pull ends when runner meets lead.
+
+    Length of each rope, without knots or turns
+      choker: 0.5 m
+      strap: 1.0 m
+      fall: 34.0 m
+
+    P is the horse's pull.
+    This sheet assumes parallel ropes and no friction. It gives no safe working load.
+
+    """
+
+  expect_result(rig, CommandResult { stdout: sheet })
+}
+
+test "a pull that nothing ends" with scenarios {
+  rig = """
+    rope chain: log > horse
+    at horse: 3.5
+    """
+
+  sheet = """
+    Pulley rigging
+    Advantage 1 : 1
+    For each meter the log moves, the horse walks 1 m the same way.
+
+    Tension in each rope
+      chain: 1 P
+
+    One pull
+      Nothing in the rig ends the pull.
+
+    Length of each rope, without knots or turns
+      chain: 3.5 m
+
+    P is the horse's pull.
+    This sheet assumes parallel ropes and no friction. It gives no safe working load.
+
+    """
+
+  expect_result(rig, CommandResult { stdout: sheet })
+}
+
+test "a strand that starts the wrong way round is refused" with scenarios {
+  rig = """
+    title Luff tackle on a stuck log
+
+    anchor big oak
+    block runner
+
+    rope choker: log > runner
+    rope fall: runner > big oak > runner > horse
+    at runner: 21
+    at big oak: 20
+    at horse: 25
+    """
+
+  message = "rope 'fall' can't run from 'runner' to 'big oak': for the way that it pulls, "
+    + "'big oak' has to start ahead of 'runner'"
+  expect_result(rig, CommandResult { exit_code: 1, stderr: "pulley: {message}\n" })
+}
+
+test "a block that's free to slide is refused" with scenarios {
+  rig = """
+    block front
+    block slider
+    rope loop: slider > log > front > slider
+    rope trace: front > horse
+    at slider: 2
+    at front: 5
+    at horse: 8
+    """
+
+  message = "block 'slider' is free to slide: the ropes don't set how far it travels"
+  expect_result(rig, CommandResult { exit_code: 1, stderr: "pulley: {message}\n" })
+}
+
+test "a missing start is a mistake" with scenarios {
+  rig = """
+    title Luff tackle on a stuck log
+
+    anchor big oak
+    block runner
+
+    rope choker: log > runner
+    rope fall: runner > big oak > runner > horse
+    at big oak: 20
+    at horse: 6
+    """
+
+  message = "there's no 'at' line for 'runner'"
+  expect_result(rig, CommandResult { exit_code: 2, stderr: "pulley: {message}\n" })
+}
+
+test "a rig that can't balance is refused for that, whatever its distances" with scenarios {
+  rig = "anchor oak\nblock a\nrope main: oak > a > horse\nat oak: 1\nat a: 1\nat horse: 1"
+  message = "block 'a' can't balance: it's pulled one way and nothing holds it back"
+  expect_result(rig, CommandResult { exit_code: 1, stderr: "pulley: {message}\n" })
+}
