@@ -49,7 +49,7 @@ fn run(options: Options) {
   result = if options.text {
     summary.summarize(balanced, one_pull)
   } else {
-    sheet.draw_sheet(balanced, arrange.arrange(balanced.proposal))
+    sheet.draw_sheet(balanced, arrange.arrange(balanced.proposal), one_pull)
   }
 
   write_sheet(output, result)

@@ -5,6 +5,16 @@ import ./main
 fn expect_result(rig: Str, expected: CommandResult) {
   scenarios.run(main.main, autostart: false, () => {
     expect run_command("--text", input: rig) == expected
+
+    drawn = run_command("", input: rig)
+    expect (drawn.exit_code, drawn.stderr) == (expected.exit_code, expected.stderr)
+    if expected.stdout.cut_text("\nOne pull").1 is some(below) {
+      for line in below.replace("'", "&#39;").lines() {
+        expect drawn.stdout.contains(">{line.trim()}<")
+      }
+    } else {
+      expect drawn.stdout == ""
+    }
   })
 }
 

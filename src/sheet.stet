@@ -4,6 +4,7 @@ import ./balance { Balanced }
 import ./grid { Grid }
 import ./lettering { Style, font_family, paper }
 import ./picture { Picture, draw_rig }
+import ./pull { Pull }
 import ./walk_chart
 import ./wording
 
@@ -35,6 +36,13 @@ fn line_of(style: Style, text: Str) -> Picture {
 
 fn Page.add_line(edit self, style: Style, text: Str) { @add_picture(line_of(style, text)) }
 
+fn Page.add_section(edit self, heading: Str, lines: [Text]) {
+  if lines.is_empty() { return }
+  @add_line(:name, heading)
+  for line in lines { @add_line(:body, line) }
+  @skip(16)
+}
+
 // Ends the sheet with the notice.
 fn Page.finish(take self, title: Str) -> Text {
   claim result.contains(">{wording.notice}</text>")
@@ -52,8 +60,8 @@ fn Page.finish(take self, title: Str) -> Text {
   "{above.xml()}{notice.text()}</svg>\n"
 }
 
-// `grid` has to be a layout of this rig.
-pub fn draw_sheet(balanced: Balanced, take grid: Grid) -> Text {
+// `grid` has to be a layout of this rig, and `pull` its pull.
+pub fn draw_sheet(balanced: Balanced, take grid: Grid, pull: Pull? = none) -> Text {
   claim result.contains(">{wording.notice}</text>")
 
   title = balanced.proposal.rig.title
@@ -68,11 +76,9 @@ pub fn draw_sheet(balanced: Balanced, take grid: Grid) -> Text {
   page.add_picture(draw_rig(balanced, grid, page.width))
   page.skip(28)
 
-  balances = wording.block_balances(balanced)
-  if not balances.is_empty() {
-    page.add_line(:name, wording.balance_heading)
-    for line in balances { page.add_line(:body, line) }
-    page.skip(16)
+  page.add_section(wording.balance_heading, wording.block_balances(balanced))
+  for section in wording.pull_sections(balanced.proposal.rig, pull) {
+    page.add_section(section.heading, section.lines)
   }
 
   page.add_line(:note, wording.unit_key)

@@ -4,8 +4,9 @@ import ./figures { Figure }
 import ./motion { Motion, motion_of }
 import ./rig { Side, horse, log }
 import ./rig_file
-import ./samples { random_balanced, random_compound, solved }
+import ./samples { random_balanced, random_compound, random_paced, solved }
 import ./solver
+import ./summary { summarize }
 
 data Area { left: Int, top: Int, right: Int, bottom: Int }
 data Level { y: Int, from_x: Int, to_x: Int }  // A strand, in the order that its rope runs.
@@ -149,6 +150,10 @@ fn texts(svg: Str) -> List<Text> {
   svg.split_text("<text").list()[1..].map(element => "{between(element, ">", "<")}")
 }
 
+fn line_number(lines: [Text], line: Str) -> Size {
+  lines.find_where(other => other == line) else panic("no line says {line}")
+}
+
 // Reads a force such as "3/2 P" as its numerator and its denominator.
 fn read_force(text: Str) -> (Int, Int) {
   (top, bottom) = (text.strip_suffix(" P") else panic("{text} isn't a force")).cut('/')
@@ -206,7 +211,13 @@ fn expect_true_balances(balanced: Balanced, svg: Str) {
   }
 
   lines = texts(svg)
-  end = lines.find("P is the horse&#39;s pull.") else panic("the sheet doesn't say what P is")
+  unit_key = lines.find("P is the horse&#39;s pull.") else panic("the sheet doesn't say what P is")
+  end = if balanced.proposal.rig.distances is none {
+    unit_key
+  } else {
+    line_number(lines, "One pull")
+  }
+
   heading = lines.find("Balance at each moving block")
   expect (heading is none) == expected.is_empty()
   if heading is some(at) { expect lines[at + 1..end] == expected }
@@ -286,6 +297,26 @@ test "a large compound rig gets a true sheet too" (seed: u64, is_searched: Bool)
   expect_true_sheet(balanced, draw_sheet(balanced, grid))
 }
 
+// Expects the sheet to end with the same lines as the text summary.
+fn expect_true_pull(balanced: Balanced, pull: Pull?, svg: Str) {
+  drawn = texts(svg).map(line => line.replace("&#39;", "'"))
+  printed = summarize(balanced, pull)
+    .lines()
+    .filter(line => not line.is_empty())
+    .map(line => "{line.trim()}")
+  expect drawn[line_number(drawn, "One pull")..] == printed[line_number(printed, "One pull")..]
+}
+
+test "a rig with distances gets a true sheet" (seed: u64, is_compound: Bool, is_searched: Bool) {
+  balanced =
+    random_paced(if is_compound { random_compound(seed) } else { random_balanced(seed) }, seed)
+  pull = Pull.of(balanced) catch :free_to_slide(_) { return }
+  grid = arrange(balanced.proposal, effort: if is_searched { 2_000_000 } else { 0 })
+  svg = draw_sheet(balanced, grid, pull)
+  expect_true_sheet(balanced, svg)
+  expect_true_pull(balanced, pull, svg)
+}
+
 test "the sheets that are read back include each kind of walk and of sum" {
   var seen = Set<Text>()
   for seed in 0..150 {
@@ -318,7 +349,8 @@ test "the notes show how each block balances" {
 
 fn sheet_for(text: [u8]) -> Text? {
   balanced = solver.solve(rig_file.parse(text)) catch _ { return none }
-  draw_sheet(balanced, arrange(balanced.proposal, effort: 100_000))
+  pull = Pull.of(balanced) catch _ { return none }
+  draw_sheet(balanced, arrange(balanced.proposal, effort: 100_000), pull)
 }
 
 test "markup in a name or a title stays text" {
@@ -353,8 +385,10 @@ const every_kind_of_line = """
   rope f: o > a > b > s > horse
   """
 
+const distance_lines = "\nat o: 20\nat s: -3.5\nat a: 1\nat b: 9.5\nat horse: 4\nhaul 8"
+
 test "a damaged rig file is refused or drawn, and never crashes" (position: u16, new_byte: u8?) {
-  var text = copy every_kind_of_line.bytes
+  var text = concat([every_kind_of_line, each("", distance_lines)])
   expect sheet_for(text) is not none
   index = Int(position) % text.size
   if new_byte is some(byte) { text[index] = byte } else { text.truncate(index) }
