@@ -1,4 +1,5 @@
-// A rig laid out on a grid, with the log on the left and the anchors ahead on the right.
+// A rig laid out on a grid, with the log on the left and the anchors ahead on the right, or in the
+// order of its distances if it has any.
 //
 // Each body is an upright bar in a column of its own, and each strand lies along a row. A wheel is
 // two rows across, so a rope steps two rows up or down at each one. Ropes therefore stay parallel
@@ -61,11 +62,12 @@ pub fn Grid.rows(self) -> Rows {
   rows
 }
 
-// Orders the bodies as the solver did, and stacks the ropes one below another, which always fits.
+// Orders each zone's bodies as the solver did, and stacks the ropes one below another, which always
+// fits.
 pub fn Plan.stacked(proposal: Proposal) -> Plan {
   rig = proposal.rig
   var order = List.filled_by(rig.bodies.size, body => Size(body))
-  order.sort_by(body => (zone(rig.bodies[body].kind) else 1, proposal.places[body]))
+  order.sort_by(body => (zone_of(rig, body) else 1, proposal.places[body]))
 
   // Ropes that share a block end up near each other, which keeps the bars short.
   var ropes = List.filled_by(rig.ropes.size, rope => rope)
@@ -91,8 +93,17 @@ table zone(kind: Kind) -> Int? {
   :horse                   => none
 }
 
+// In a rig with distances, each distance is a zone.
+fn zone_of(rig: Rig, body: Size) -> Int? {
+  if rig.distances is some(distances) {
+    distances.starts[body]
+  } else {
+    zone(rig.bodies[body].kind)
+  }
+}
+
 fn keeps_zones(rig: Rig, order: [Size]) -> Bool {
-  order.filter_map(body => zone(rig.bodies[body].kind)).is_sorted()
+  order.filter_map(body => zone_of(rig, body)).is_sorted()
 }
 
 fn half_column(column: Int, side: Side) -> Int {

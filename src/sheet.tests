@@ -307,6 +307,30 @@ fn expect_true_pull(balanced: Balanced, pull: Pull?, svg: Str) {
   expect drawn[line_number(drawn, "One pull")..] == printed[line_number(printed, "One pull")..]
 }
 
+// Expects all of a body, with its wheels and its label, to be left of any that starts further
+// ahead.
+fn expect_in_order(balanced: Balanced, svg: Str) {
+  rig = balanced.proposal.rig
+  distances = rig.distances else panic("it has distances")
+  var parts = of_class(svg, "bar").map(bar => List<Area>.filled(1, rect_area(bar)))
+  var tags = labels(svg, "block"), figures = figure_areas(balanced, svg)
+  for index, body in rig.bodies {
+    parts[index].push(if body.kind == :block { tags.remove(0).area } else { figures.remove(0) })
+  }
+
+  wheels = of_class(svg, "wheel")
+  for at, body in rig.ropes.flat_map(rope => rope.route[1..rope.route.size - 1]) {
+    parts[body].push(wheel_area(wheels[at]))
+  }
+
+  for back, start in distances.starts {
+    for front, further in distances.starts {
+      if start >= further { continue }
+      expect parts[back].all(left => parts[front].all(right => left.right < right.left))
+    }
+  }
+}
+
 test "a rig with distances gets a true sheet" (seed: u64, is_compound: Bool, is_searched: Bool) {
   balanced =
     random_paced(if is_compound { random_compound(seed) } else { random_balanced(seed) }, seed)
@@ -315,6 +339,7 @@ test "a rig with distances gets a true sheet" (seed: u64, is_compound: Bool, is_
   svg = draw_sheet(balanced, grid, pull)
   expect_true_sheet(balanced, svg)
   expect_true_pull(balanced, pull, svg)
+  expect_in_order(balanced, svg)
 }
 
 test "the sheets that are read back include each kind of walk and of sum" {

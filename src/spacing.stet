@@ -1,5 +1,5 @@
 // Turns a grid's columns into pixels. Two bodies only have to keep their order if they share a row,
-// so the others may stand one above another.
+// so the others may stand one above another, unless the picture has to show their distances' order.
 import ./grid { Grid }
 import ./rig { Side }
 
@@ -12,7 +12,7 @@ pub data Extent { left: Int, right: Int }
 // The x of each body's bar, and of the middle of each strand's label. They lie from 0 to `width`.
 pub data Spacing { body_xs: List<Int>, label_xs: List<Int>, width: Int }
 
-// A neighbor in some row, and the least distance between its bar and ours.
+// A neighbor, and the least distance between its bar and ours.
 data Link { body: Size, distance: Int }
 
 // The least distance from one edge of the picture to a bar, and the most bodies on the way there.
@@ -59,23 +59,39 @@ fn roomiest_x(bodies: [Size], xs: [Int], extents: [Extent]) -> Int {
   (from + to) / 2
 }
 
-// Spreads the bodies over at least `min_width`, with room on each strand for its label.
-pub fn space_out(grid: Grid, extents: [Extent], label_widths: [Int], min_width: Int) -> Spacing {
+// Spreads the bodies over at least `min_width`, with room on each strand for its label. In
+// single file, each body stands wholly to the right of the one before it.
+pub fn space_out(
+  grid: Grid,
+  extents: [Extent],
+  label_widths: [Int],
+  min_width: Int,
+  is_single_file: Bool = false,
+) -> Spacing {
   var label_room = Map<(Int, Size), Int>()
   for index, strand in grid.strands {
     label_room[(strand.row, strand.back)] = label_widths[index] + gap
   }
 
+  // Each item is two bodies, and the room that's needed between them.
+  var neighbors = List<(Size, Size, Int)>()
   by_row = bodies_by_row(grid)
-  var to_left = List.filled(extents.size, List<Link>()), to_right = copy to_left
   for row, bodies in by_row {
     for at in 1..bodies.size {
-      (back, front) = (bodies[at - 1], bodies[at])
-      room = gap + (label_room.get((row, back)) else 0)
-      distance = extents[back].right + room + extents[front].left
-      to_left[front].push(Link { body: back, distance })
-      to_right[back].push(Link { body: front, distance })
+      back = bodies[at - 1]
+      neighbors.push((back, bodies[at], gap + (label_room.get((row, back)) else 0)))
     }
+  }
+
+  if is_single_file {
+    for at in 1..grid.order.size { neighbors.push((grid.order[at - 1], grid.order[at], gap)) }
+  }
+
+  var to_left = List.filled(extents.size, List<Link>()), to_right = copy to_left
+  for (back, front, room) in neighbors {
+    distance = extents[back].right + room + extents[front].left
+    to_left[front].push(Link { body: back, distance })
+    to_right[back].push(Link { body: front, distance })
   }
 
   from_left = reaches(grid.order, to_left, extents.map(extent => extent.left))
