@@ -53,10 +53,12 @@ pub fn Figure.of(balanced: Balanced, index: Size) -> Figure? {
   body = balanced.proposal.rig.bodies[index]
   name = body.name
   load = wording.force(balanced.load(index))
+  start = wording.start_lines(balanced.proposal.rig, index)
   match body.kind {
     :block => none
     :anchor(side) => {
-      Figure { art: tree_art, art_width: tree_width, facing: side, name, facts: ["load {load}"] }
+      facts: List<Text> = ["load {load}"]
+      Figure { art: tree_art, art_width: tree_width, facing: side, name, facts: facts + start }
     }
     :log => {
       facts: List<Text> = ["gets {load}", "moves 1 m →"]
@@ -66,7 +68,7 @@ pub fn Figure.of(balanced: Balanced, index: Size) -> Figure? {
       facing = balanced.horse_heading()
       walk = "walks {balanced.walk_per_meter()} m"
       facts: List<Text> = ["pulls {load}", if facing == :ahead { "{walk} →" } else { "← {walk}" }]
-      Figure { art: horse_art, art_width: horse_width, facing, name, facts }
+      Figure { art: horse_art, art_width: horse_width, facing, name, facts: facts + start }
     }
   }
 }

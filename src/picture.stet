@@ -16,6 +16,8 @@ const knot_radius = 6
 const bar_overhang = 10
 const label_height = 22
 const label_padding = 9
+const tall_label_height = 32  // This holds two lines, and still fits in a row.
+const label_line_height = 14
 
 const iron = "#4a4f55"
 const moving_color = "#f2c14e"
@@ -44,6 +46,15 @@ fn rope_label(balanced: Balanced, rope: Size) -> Text {
 // The width is even, so that a label can be centered on a whole pixel.
 fn label_width(text: Str) -> Int { Style.label.width_of(text).round_up(2) + 2 * label_padding }
 
+// A block's tag has its name, and below that any start.
+fn tag_lines(rig: Rig, block: Size) -> List<Text> {
+  [rig.bodies[block].name] + wording.start_lines(rig, block)
+}
+
+fn widest_label(lines: [Text]) -> Int {
+  lines.map(line => label_width(line)).max() else panic("a label has a line")
+}
+
 // All the figures that face one way get the same room, so that their bars line up.
 fn extents_of(rig: Rig, grid: Grid, figures: [Figure?]) -> List<Extent> {
   var widest = Extent { left: 0, right: 0 }
@@ -55,7 +66,7 @@ fn extents_of(rig: Rig, grid: Grid, figures: [Figure?]) -> List<Extent> {
     some(:behind) => Extent { left: widest.left, right: 0 }
     some(:ahead) => Extent { left: 0, right: widest.right }
     none => {
-      half_tag = label_width(rig.bodies[body].name) / 2
+      half_tag = widest_label(tag_lines(rig, body)) / 2
       Extent { left: half_tag, right: half_tag }
     }
   })
@@ -140,11 +151,17 @@ fn Scene.draw_fitting(self, fitting: Fitting, rope: Size) -> Html {
     """
 }
 
-fn draw_label(class: Str, text: Str, x: Int, y: Int, fill: Str, edge: Str) -> Html {
-  width = label_width(text)
+fn draw_label(class: Str, lines: [Text], x: Int, y: Int, fill: Str, edge: Str) -> Html {
+  width = widest_label(lines)
+  height = if lines.size == 1 { label_height } else { tall_label_height }
+  top = y - (lines.size - 1) * label_line_height / 2
+  written = List.filled_by(
+    lines.size,
+    at => Style.label.write(lines[at], x, top + at * label_line_height, :middle),
+  )
   """
-    <g class="{class}"><rect x="{x - width / 2}" y="{y - label_height / 2}" width="{width}" height="{label_height}" rx="7" fill="{fill}" stroke="{edge}" stroke-width="1.5"/>
-    {Style.label.write(text, x, y, :middle)}</g>
+    <g class="{class}"><rect x="{x - width / 2}" y="{y - height / 2}" width="{width}" height="{height}" rx="7" fill="{fill}" stroke="{edge}" stroke-width="1.5"/>
+    {written}</g>
 
     """
 }
@@ -155,7 +172,7 @@ fn Scene.draw_tag(self, body: Size, bar_rows: Rows) -> Html {
   if @figures[body] is some(figure) { return figure.draw(x, y) }
   """
     <path d="M {x} {y} V {@y_of(bar_rows.top)}" stroke="{iron}" stroke-dasharray="2 3"/>
-    {draw_label("block", @balanced.proposal.rig.bodies[body].name, x, y, moving_color, iron)}
+    {draw_label("block", tag_lines(@balanced.proposal.rig, body), x, y, moving_color, iron)}
     """
 }
 
@@ -183,7 +200,7 @@ fn Scene.draw(self) -> Html {
   for index, strand in @grid.strands {
     (x, y) = (@spacing.label_xs[index], @y_of(strand.row))
     parts.push(
-      draw_label("strand", @rope_labels[strand.rope], x, y, paper, rope_color(strand.rope))
+      draw_label("strand", [@rope_labels[strand.rope]], x, y, paper, rope_color(strand.rope))
     )
   }
 

@@ -2,7 +2,7 @@
 import ./arrange { arrange }
 import ./figures { Figure }
 import ./motion { Motion, motion_of }
-import ./rig { Side, horse, log }
+import ./rig { Rig, Side, horse, log }
 import ./rig_file
 import ./samples { random_balanced, random_compound, random_paced, solved }
 import ./solver
@@ -331,6 +331,20 @@ fn expect_in_order(balanced: Balanced, svg: Str) {
   }
 }
 
+// Expects each start to be the last line of its body's caption or tag, and the log to have none.
+fn expect_true_starts(rig: Rig, svg: Str) {
+  distances = rig.distances else panic("it has distances")
+  var tags = of_class(svg, "block"), figures = of_class(svg, "figure")
+  for index, body in rig.bodies {
+    element = if body.kind == :block { tags.remove(0) } else { figures.remove(0) }
+    lines = texts(element.cut_text("class=\"bar\"").0)
+    start = "at {(F64(distances.starts[index]) / 10.0).to_fixed(1)} m"
+    expect lines[0] == body.name and (lines.last() == start) == (index != log)
+  }
+
+  expect texts(svg).count(line => line.starts_with("at ")) == rig.bodies.size - 1
+}
+
 test "a rig with distances gets a true sheet" (seed: u64, is_compound: Bool, is_searched: Bool) {
   balanced =
     random_paced(if is_compound { random_compound(seed) } else { random_balanced(seed) }, seed)
@@ -340,6 +354,7 @@ test "a rig with distances gets a true sheet" (seed: u64, is_compound: Bool, is_
   expect_true_sheet(balanced, svg)
   expect_true_pull(balanced, pull, svg)
   expect_in_order(balanced, svg)
+  expect_true_starts(balanced.proposal.rig, svg)
 }
 
 test "the sheets that are read back include each kind of walk and of sum" {
@@ -390,6 +405,17 @@ test "a name that's written from right to left doesn't take the tension with it"
 
   // Without the left-to-right mark, a viewer shows the 1 before the name, and the P after it.
   expect labels(svg, "strand").map(label => label.text) == ["חבל\u{200e}: 1 P", "חבל\u{200e}: 1 P"]
+}
+
+test "a start is labeled with one decimal, and a tag has room for it" {
+  (given, shown) = each(("-0.5", "-0.5"), ("-0", "0.0"), ("12.5", "12.5"), ("-1000", "-1000.0"))
+  expect (sheet_for("anchor oak\nrope r: log > oak > horse\nat oak: 1000\nat horse: {given}")
+    else "").contains(">at {shown} m<")
+
+  svg = sheet_for("block i\nrope c: log > i\nrope t: i > horse\nat i: 999.9\nat horse: 1000")
+    else ""
+  tag = labels(svg, "block")[0].area
+  expect tag.right - tag.left > Style.label.width_of("at 999.9 m")
 }
 
 test "the sheet widens for a long title" {

@@ -79,6 +79,12 @@ fn meters(tenths: Integer) -> Text {
   "{if tenths.negative { "-" } else { "" }}{digits[..point]}.{digits[point..]} m"
 }
 
+// The line that says where a body starts. The log has none, nor does a rig without distances.
+pub fn start_lines(rig: Rig, body: Size) -> List<Text> {
+  distances = rig.distances else return []
+  if body == log { [] } else { ["at {meters(Integer.from_int(distances.starts[body]))}"] }
+}
+
 fn travel_lines(rig: Rig, travel: Travel) -> List<Text> {
   var movers: List<Size> = [log]
   for index, body in rig.bodies {

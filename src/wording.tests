@@ -1,6 +1,7 @@
 import unicode
 import ./arrange { arrange }
-import ./samples { random_balanced }
+import ./pull { Pull }
+import ./samples { random_balanced, random_paced }
 import ./sheet { draw_sheet }
 import ./solver
 import ./summary { summarize }
@@ -16,7 +17,10 @@ fn has_number_in_run_of(letter: Char, line: Str) -> Bool {
   false
 }
 
-test "every number reads from left to right, whatever the names' script" (seed: u64) {
+test "every number reads from left to right, whatever the names' script" (
+  seed: u64,
+  is_paced: Bool,
+) {
   // Hebrew, Arabic, Thaana, N'Ko, a Hebrew and an Arabic presentation form, Phoenician and Adlam.
   letter = each(
     '\u{5d0}',
@@ -28,12 +32,15 @@ test "every number reads from left to right, whatever the names' script" (seed: 
     '\u{10900}',
     '\u{1e922}',
   )
-  var rig = copy random_balanced(seed).proposal.rig
+  plain = random_balanced(seed)
+  var rig = if is_paced { random_paced(plain, seed).proposal.rig } else { plain.proposal.rig }
   for index, edit rope in rig.ropes { rope.name = "{letter}".repeat(index + 1) }
   for index, edit body in rig.bodies { body.name = "{letter}".repeat(index + 1) }
 
   balanced = solver.solve(rig)
-  for output in [summarize(balanced), draw_sheet(balanced, arrange(balanced.proposal, effort: 0))] {
+  pull = Pull.of(balanced) catch :free_to_slide(_) { return }
+  grid = arrange(balanced.proposal, effort: 0)
+  for output in [summarize(balanced, pull), draw_sheet(balanced, grid, pull)] {
     expect output.lines().filter(line => has_number_in_run_of(letter, line)) == []
   }
 }
