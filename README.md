@@ -3,7 +3,8 @@
 Draws a rope system for shifting a log, from the order in which each rope passes its pulleys. The
 SVG sheet gives the tension in every strand and the load on every anchor, as exact fractions of the
 horse's pull P. It also shows the advantage, and how far the horse walks for each meter that the log
-moves. It assumes parallel ropes and no friction, and gives no safe working load.
+moves. Given distances, it shows how far one pull gets the log, and how long each rope has to be. It
+assumes parallel ropes and no friction, and gives no safe working load.
 
 ## Running it
 
@@ -35,9 +36,11 @@ file can't be read or written.
 |-|-|
 | `title WORDS` | The sheet's heading. It may be left out. |
 | `anchor NAME` | A tree or a stump ahead of the log, where the log is to go. |
-| `anchor NAME: behind` | One that stands back by the log, or behind it. |
+| `anchor NAME: behind` | One whose strands lead ahead, as they do from a stump back by the log. |
 | `block NAME` | A moving block. |
 | `rope NAME: A > B > C` | A route, from the tied end to the pull. |
+| `at NAME: 12.5` | Where an anchor, a block or the horse starts, in meters ahead of the log. |
+| `haul 8` | How many meters the log has to go. It may be left out. |
 | `# WORDS` | A comment, on a line of its own. |
 
 A rope is tied at the first and last stops of its route, and turns back round a wheel at each stop
@@ -45,8 +48,53 @@ between. So an anchor in the middle of a route has a pulley hung on it, and a bl
 twice has two wheels. `log` and `horse` are always there, and just one rope ends at the horse. To
 have one tackle pull another, end the first one's rope at a block of the second.
 
-You don't give positions. The command works out the order of the blocks and which way the horse
+You needn't give distances. The command works out the order of the blocks and which way the horse
 walks.
+
+## Distances
+
+The log starts at 0, and a negative distance is behind it. A number lies from -1000 to 1000 and has
+at most one decimal, and a haul is above 0. A file with an `at` or a `haul` needs an `at` for every
+anchor, every block and the horse.
+
+A rope that goes straight from tree to tree needs the second one marked `behind`. That only means
+that its strands lead ahead, so its distance may be positive. In examples/tree-to-tree.rig, the
+maple stands 8 m ahead of the log:
+
+    anchor big oak
+    anchor maple: behind
+    block runner
+
+    rope choker: log > runner
+    rope fall: big oak > runner > big oak > maple > horse
+
+    at runner: 1.5
+    at maple: 8
+    at horse: 11
+    at big oak: 14
+    haul 15
+
+Its sheet gains two sections:
+
+    One pull
+      log: 12.5 m ahead
+      runner: 12.5 m ahead
+      horse: 25.0 m ahead
+      The pull ends when runner meets big oak.
+      The log is still 2.5 m short.
+
+    Length of each rope, without knots or turns
+      choker: 1.5 m
+      fall: 34.0 m
+
+The pull ends when the log has made its haul, or sooner if the two ends of a strand meet. Things
+that no strand joins pass each other, as the runner passes the maple. Travel is rounded down, and
+the shortfall up. The picture labels each start, and goes from left to right by distance, but isn't
+to scale.
+
+Distances never change the balance. A rig that balances is still refused if a strand's ends start at
+the same spot or the wrong way round for the way that it pulls, or else if a block is free to slide,
+so that the ropes don't set its travel.
 
 ## What's proved, checked and tested
 

@@ -18,6 +18,12 @@ expect_count long.svg '>Advantage 100000 : 1<' 1
 expect_count long.svg '>fall: 1 P<' 100000
 expect_count long.svg '>load 99999 P<' 1
 
+printf 'at oak: 1000\nat horse: 0.1\n' >> long.rig
+timeout 20 "$PROGRAM" long.rig -o long.svg
+expect_count long.svg '>horse: 100000000.0 m ahead<' 1
+expect_count long.svg '>The pull ends when log meets oak.<' 1
+expect_count long.svg '>fall: 99999000.1 m<' 1
+
 # A thousand blocks, each doubling the pull, so that the advantage is 2 to the power of 1,000.
 awk 'BEGIN {
   print "anchor oak\nrope choker: log > b1"
@@ -30,7 +36,17 @@ expect_count deep.svg '>Advantage 10715086071862673209484250490600018' 1
 expect_count deep.svg '24386837205668069376 : 1<' 1
 expect_count deep.svg 'class="wheel"' 1000
 
-# The same rig, with three more blocks between two of its runners, two of which can't balance.
+# The last block moves 2 to the power of 999 times as far as the log, so the log hardly stirs.
+awk '{ print } $1 == "block" { print "at " $2 ": " substr($2, 2) / 10 }' deep.rig > paced.rig
+printf 'at oak: 1000\nat horse: 200\nhaul 8\n' >> paced.rig
+timeout 20 "$PROGRAM" paced.rig -o paced.svg
+expect_count paced.svg '>log: 0.0 m ahead<' 1
+expect_count paced.svg '>b1000: 900.0 m ahead<' 1
+expect_count paced.svg '>horse: 1800.0 m ahead<' 1
+expect_count paced.svg '>The pull ends when b1000 meets oak.<' 1
+expect_count paced.svg '>The log is still 8.0 m short.<' 1
+
+# The deep rig, with three more blocks between two of its runners, two of which can't balance.
 sed 's/> b500 > b501$/> b500 > tie/' deep.rig > faulty.rig
 cat >> faulty.rig <<'RIG'
 block a
