@@ -6,10 +6,10 @@ part of balance
 // How far ahead each body moves, in any unit. The numbers may be of any size.
 pub spec data Movement { moves: List<Int> }
 
-spec fn move_of(moves: [Int], body: Int) -> Int { moves.get(body) else 0 }
+pub spec fn move_of(moves: [Int], body: Int) -> Int { moves.get(body) else 0 }
 
 // How much longer a rope would have to be after the bodies have moved.
-spec fn stretch(places: [Int], route: [Size], moves: [Int]) -> Int {
+pub spec fn stretch(places: [Int], route: [Size], moves: [Int]) -> Int {
   if route.size < 2 { return 0 }
   from = route[route.size - 2]
   to = route[route.size - 1]
@@ -19,7 +19,7 @@ spec fn stretch(places: [Int], route: [Size], moves: [Int]) -> Int {
 }
 
 // No anchor shifts, and every rope keeps its length.
-spec fn Answer.allows(self, moves: [Int]) -> Bool {
+pub spec fn Answer.allows(self, moves: [Int]) -> Bool {
   (every body in 0..@rig.bodies.size {
     if @rig.bodies[body].kind is :anchor(_) { move_of(moves, body) == 0 }
   }) and every rope in @rig.ropes { stretch(@places, rope.route, moves) == 0 }
@@ -101,6 +101,31 @@ proof fn work_undoes_stretch(places: [Int], route: [Size], moves: [Int]) {
 
   last_strand_work(places, route, moves, places.size)
   if route.size >= 2 { work_undoes_stretch(places, route[..route.size - 1], moves) }
+}
+
+// `row` has, for each body, how many more of the route's strands pull it ahead than behind.
+pub proof fn slack_undoes_stretch(places: [Int], route: [Size], row: [Int], moves: [Int]) {
+  require is_reeved(places, route)
+  require every body in 0..places.size {
+    entry(row, body)
+      == strand_count(places, route, body, :ahead) - strand_count(places, route, body, :behind)
+  }
+
+  claim dot(row, moves, places.size) == -stretch(places, route, moves)
+
+  work_is_dot(places, route, row, moves, places.size)
+  work_undoes_stretch(places, route, moves)
+}
+
+proof fn work_is_dot(places: [Int], route: [Size], row: [Int], moves: [Int], bodies: Int) {
+  require every body in 0..bodies {
+    entry(row, body)
+      == strand_count(places, route, body, :ahead) - strand_count(places, route, body, :behind)
+  }
+
+  claim route_work(places, route, moves, bodies) == dot(row, moves, bodies)
+
+  if bodies > 0 { work_is_dot(places, route, row, moves, bodies - 1) }
 }
 
 proof fn last_rope_work(answer: Answer, moves: [Int], ropes: Int, bodies: Int) {
