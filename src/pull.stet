@@ -1,10 +1,13 @@
 // One pull, from the distances that the logger paced out: how far everything goes, and what ends
 // it.
+part true_pull, proofs/pull
+
 import big { Integer }
-import ./balance { Balanced, Proposal }
-import ./gearing
+import ./balance { Answer, Balanced, Movement, Proposal, move_of, stretch }
+import ./gearing { are_only_moves, is_loose, values }
+import ./linear { entry }
 import ./refusal { Refusal }
-import ./rig { Distance, Distances, Haul, log }
+import ./rig { Distance, Distances, Haul, Rig, Rope, log }
 
 // The two ends of a strand. `back` starts further back.
 pub data Pair { back: Size, front: Size }
@@ -17,27 +20,47 @@ pub type Pull = hauled(Travel) | stopped(Travel, meetings: List<Pair>) | endless
 // A point in the pull: when something that moves `steps` has covered `distance`.
 data Limit { distance: Int, steps: Integer }
 
-// Returns the pairs that strands join, in the order of their first strands. Fails if a strand
-// doesn't start the way that it pulls.
-fn joined_pairs(proposal: Proposal, starts: [Distance]) -> List<Pair> {
-  bodies = proposal.rig.bodies
-  var pairs = Set<Pair>()
-  for rope in proposal.rig.ropes {
-    for at in 1..rope.route.size {
-      (from, to) = (rope.route[at - 1], rope.route[at])
-      side = proposal.side_toward(from, to)
-      pair = if side == :ahead {
-        Pair { back: from, front: to }
-      } else {
-        Pair { back: to, front: from }
-      }
+// Adds the pairs that a rope's strands join. Fails if one doesn't start the way that it pulls.
+fn add_pairs(edit pairs: Set<Pair>, proposal: Proposal, rope: Rope, starts: [Distance]) {
+  claim succeeds == starts_taut(proposal.places, rope.route, starts, rope.route.size)
+  claim if succeeds {
+    has_added(old pairs, pairs, rope.route, starts, rope.route.size)
+  }
 
-      if starts[pair.back] >= starts[pair.front] {
-        fail Refusal.wrong_start(rope.name, bodies[from].name, bodies[to].name, side)
-      }
+  for at in 1..rope.route.size {
+    invariant starts_taut(proposal.places, rope.route, starts, at)
+    invariant has_added(old pairs, pairs, rope.route, starts, at)
 
-      pairs.add(pair)
+    (from, to) = (rope.route[at - 1], rope.route[at])
+    side = proposal.side_toward(from, to)
+    (back, front) = if side == :ahead { (from, to) } else { (to, from) }
+    if starts[back] >= starts[front] {
+      bodies = proposal.rig.bodies
+      fail Refusal.wrong_start(rope.name, bodies[from].name, bodies[to].name, side)
     }
+
+    pairs.add(Pair { back, front })
+  }
+}
+
+// Returns the pairs that strands join, in the order of their first strands.
+fn joined_pairs(proposal: Proposal, starts: [Distance]) -> List<Pair> {
+  claim succeeds == starts_rightly(proposal.exact(), starts)
+  claim if succeeds { are_joined_pairs(result, proposal.rig.ropes, starts) }
+
+  var pairs = Set<Pair>()
+  for index, rope in proposal.rig.ropes {
+    invariant every pair: Pair {
+      pairs.has(pair) == any earlier in 0..index {
+        pair.is_on(
+          proposal.rig.ropes[earlier].route,
+          starts,
+          proposal.rig.ropes[earlier].route.size,
+        )
+      }
+    }
+
+    add_pairs(edit pairs, proposal, rope, starts)
   }
 
   pairs.keys()
@@ -54,8 +77,14 @@ fn Limit.is_before(self, other: Limit) -> Bool {
 
 // Returns none if there's no haul, and no pair draws together.
 fn first_limit(distances: Distances, pairs: [Pair], steps: [Integer]) -> Limit? {
+  proved require move_of(values(steps), log) > 0
+  proved require every pair in pairs { gap_of(pair, distances.starts) > 0 }
+  claim is_first_limit(result, distances, pairs, values(steps))
+
   var first = distances.haul.map(haul => Limit { distance: haul, steps: steps[log] })
-  for pair in pairs {
+  for at, pair in pairs {
+    invariant is_first_limit(first, distances, pairs[..at], values(steps))
+
     limit = Limit { distance: pair.gap(distances.starts), steps: pair.closing(steps) }
     if limit.steps.sign() <= 0 { continue }
     if first is some(earlier) and not limit.is_before(earlier) { continue }
@@ -65,37 +94,90 @@ fn first_limit(distances: Distances, pairs: [Pair], steps: [Integer]) -> Limit? 
   first
 }
 
-fn Travel.is_exactly(self, moved: Integer, distance: Int) -> Bool {
-  moved.compare(@parts.mul_int(distance)) == 0
+fn Limit.travel(self, steps: [Integer]) -> Travel {
+  claim result.is_at(self, values(steps))
+
+  Travel { moves: steps.map(step => step.mul_int(@distance)), parts: @steps }
+}
+
+fn Travel.makes(self, haul: Haul) -> Bool {
+  claim result == (@move_of(log) == haul * @parts.value())
+
+  @moves[log].compare(@parts.mul_int(haul)) == 0
+}
+
+fn Travel.brings_together(self, starts: [Distance], pair: Pair) -> Bool {
+  claim result == @ends_together(starts, pair)
+
+  pair.closing(@moves).compare(@parts.mul_int(pair.gap(starts))) == 0
+}
+
+fn Travel.meetings(self, starts: [Distance], pairs: [Pair]) -> List<Pair> {
+  claim are_meetings(result, self, starts, pairs)
+
+  var meetings = List<Pair>()
+  for at, pair in pairs {
+    invariant are_meetings(meetings, self, starts, pairs[..at])
+
+    if @brings_together(starts, pair) { meetings.push(pair) }
+  }
+
+  meetings
 }
 
 // Returns none for a rig that has no distances.
 pub fn Pull.of(balanced: Balanced) -> Pull? {
+  spec answer = balanced.proposal.exact()
+  claim if answer.rig.distances is none { succeeds and result is none }
+  claim if succeeds and answer.rig.distances is some(distances) {
+    result is some(pull) and pull.is_true(answer, distances)
+  }
+
+  // It's refused just if a strand starts wrongly, or the ropes don't set every body's travel.
+  claim if answer.rig.distances is some(distances) {
+    fails
+      == (not starts_rightly(answer, distances.starts)
+        or any body in 0..answer.rig.bodies.size { is_loose(answer, body) })
+  }
+
   distances = try balanced.proposal.rig.distances
   pairs = joined_pairs(balanced.proposal, distances.starts)
   steps = gearing.steps_of(balanced)
   limit = first_limit(distances, pairs, steps) else return :endless
-  travel = Travel { moves: steps.map(step => step.mul_int(limit.distance)), parts: limit.steps }
-  if distances.haul is some(haul) and travel.is_exactly(travel.moves[log], haul) {
-    return :hauled(travel)
-  }
+  travel = limit.travel(steps)
+  proof first_limit_is_possible(answer, distances, pairs, values(steps), limit, travel)
+  if distances.haul is some(haul) and travel.makes(haul) { return :hauled(travel) }
 
-  meetings =
-    pairs.filter(pair => travel.is_exactly(pair.closing(travel.moves), pair.gap(distances.starts)))
+  meetings = travel.meetings(distances.starts, pairs)
+  proof meetings_are_true(answer, distances, pairs, values(steps), limit, travel, meetings)
   :stopped(travel, meetings)
 }
 
 // How many whole tenths of a meter a body goes, whichever way that is.
 pub fn Travel.tenths(self, body: Size) -> Integer {
+  claim if @parts.value() > 0 {
+    far = max(@move_of(body), -@move_of(body))
+    result.value() * @parts.value() <= far < (result.value() + 1) * @parts.value()
+  }
+
   division = @moves[body].abs().div_rem_floor(@parts) else panic("a tenth has some parts")
   division.quotient
 }
 
 // A haul is a whole number of tenths, so rounding the log's travel down rounds this up.
-pub fn Travel.shortfall(self, haul: Haul) -> Integer { Integer.from_int(haul).sub(@tenths(log)) }
+pub fn Travel.shortfall(self, haul: Haul) -> Integer {
+  claim if @parts.value() > 0 and @move_of(log) > 0 {
+    left = haul * @parts.value() - @move_of(log)
+    (result.value() - 1) * @parts.value() < left <= result.value() * @parts.value()
+  }
+
+  Integer.from_int(haul).sub(@tenths(log))
+}
 
 // In tenths of a meter.
 pub fn rope_length(route: [Size], starts: [Distance]) -> Int {
+  claim result == length_at_start(route, starts)
+
   var length = 0
   for at in 1..route.size { length += (starts[route[at]] - starts[route[at - 1]]).abs() }
   length

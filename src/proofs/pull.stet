@@ -1,0 +1,198 @@
+// Why stopping at the first limit gives a true pull.
+part of pull
+
+spec fn has_added(
+  before: Set<Pair>,
+  after: Set<Pair>,
+  route: [Size],
+  starts: [Distance],
+  stops: Int,
+) -> Bool {
+  every pair: Pair {
+    after.has(pair) == (before.has(pair) or pair.is_on(route, starts, stops))
+  }
+}
+
+spec fn are_joined_pairs(pairs: [Pair], ropes: [Rope], starts: [Distance]) -> Bool {
+  every pair: Pair { pairs.has(pair) == pair.is_joined(ropes, starts) }
+}
+
+spec fn gap_of(pair: Pair, starts: [Distance]) -> Int {
+  start_of(starts, pair.front) - start_of(starts, pair.back)
+}
+
+spec fn closing_of(pair: Pair, moves: [Int]) -> Int {
+  move_of(moves, pair.back) - move_of(moves, pair.front)
+}
+
+spec fn Limit.equals(self, distance: Int, steps: Int) -> Bool {
+  @distance == distance and @steps.value() == steps
+}
+
+spec fn Limit.is_within(self, distance: Int, steps: Int) -> Bool {
+  @distance * steps <= distance * @steps.value()
+}
+
+// It's the haul or one of these pairs' meetings, and none of them comes sooner.
+spec fn is_first_limit(first: Limit?, distances: Distances, pairs: [Pair], steps: [Int]) -> Bool {
+  limit = first
+    else return distances.haul is none and every pair in pairs { closing_of(pair, steps) <= 0 }
+  limit.distance > 0
+    and limit.steps.value() > 0
+    and (if distances.haul is some(haul) { limit.is_within(haul, move_of(steps, log)) })
+    and (every pair in pairs {
+      limit.is_within(gap_of(pair, distances.starts), closing_of(pair, steps))
+    })
+    and ((distances.haul is some(haul) and limit.equals(haul, move_of(steps, log)))
+      or any pair in pairs {
+        limit.equals(gap_of(pair, distances.starts), closing_of(pair, steps))
+      })
+}
+
+// `travel` is what these steps have come to at this limit.
+spec fn Travel.is_at(self, limit: Limit, steps: [Int]) -> Bool {
+  @parts.value() == limit.steps.value()
+    and @moves.size == steps.size
+    and every body in 0..steps.size { @move_of(body) == move_of(steps, body) * limit.distance }
+}
+
+spec fn is_ready(answer: Answer, distances: Distances, pairs: [Pair], steps: [Int]) -> Bool {
+  starts_rightly(answer, distances.starts)
+    and are_joined_pairs(pairs, answer.rig.ropes, distances.starts)
+    and are_only_moves(answer, steps)
+}
+
+proof fn stays_apart(
+  travel: Travel,
+  limit: Limit,
+  steps: [Int],
+  starts: [Distance],
+  stage: Stage,
+  pair: Pair,
+) {
+  require travel.is_at(limit, steps), stage.is_within_pull(), limit.steps.value() > 0
+  require gap_of(pair, starts) > 0, limit.is_within(gap_of(pair, starts), closing_of(pair, steps))
+  claim travel.place_at(starts, stage, pair.back) <= travel.place_at(starts, stage, pair.front)
+
+  (room, used) =
+    (gap_of(pair, starts) * limit.steps.value(), limit.distance * closing_of(pair, steps))
+  prove travel.move_of(pair.back) - travel.move_of(pair.front) == used
+  prove used * stage.done <= room * stage.done <= room * stage.whole
+}
+
+// While no strand turns round, a rope's length changes by just what the moves stretch it.
+proof fn length_follows_stretch(
+  travel: Travel,
+  limit: Limit,
+  steps: [Int],
+  places: [Int],
+  route: [Size],
+  starts: [Distance],
+  stage: Stage,
+) {
+  require travel.is_at(limit, steps), starts_taut(places, route, starts, route.size)
+  require every at in 1..route.size { keeps_way(travel, starts, stage, route[at - 1], route[at]) }
+  claim travel.length_at(route, starts, stage)
+    == length_at_start(route, starts) * travel.parts.value() * stage.whole
+      + stretch(places, route, steps) * limit.distance * stage.done
+
+  if route.size >= 2 {
+    length_follows_stretch(travel, limit, steps, places, route[..route.size - 1], starts, stage)
+  }
+}
+
+spec fn keeps_way(travel: Travel, starts: [Distance], stage: Stage, from: Size, to: Size) -> Bool {
+  span = travel.place_at(starts, stage, to) - travel.place_at(starts, stage, from)
+  if start_of(starts, to) > start_of(starts, from) { span >= 0 } else { span <= 0 }
+}
+
+proof fn first_limit_is_possible(
+  answer: Answer,
+  distances: Distances,
+  pairs: [Pair],
+  steps: [Int],
+  limit: Limit,
+  travel: Travel,
+) {
+  require is_ready(answer, distances, pairs, steps), is_first_limit(limit, distances, pairs, steps)
+  require travel.is_at(limit, steps)
+  claim travel.is_possible(answer.rig, distances.starts)
+
+  prove every stage: Stage {
+    if stage.is_within_pull() {
+      travel.is_possible_at(answer.rig.ropes, distances.starts, stage)
+    }
+  } by {
+    if stage.is_within_pull() {
+      stage_is_possible(answer, distances, pairs, steps, limit, travel, stage)
+    }
+  }
+}
+
+proof fn stage_is_possible(
+  answer: Answer,
+  distances: Distances,
+  pairs: [Pair],
+  steps: [Int],
+  limit: Limit,
+  travel: Travel,
+  stage: Stage,
+) {
+  require is_ready(answer, distances, pairs, steps), is_first_limit(limit, distances, pairs, steps)
+  require travel.is_at(limit, steps), stage.is_within_pull()
+  claim travel.is_possible_at(answer.rig.ropes, distances.starts, stage)
+
+  starts = distances.starts
+  prove every pair: Pair {
+    if pair.is_joined(answer.rig.ropes, starts) {
+      travel.place_at(starts, stage, pair.back) <= travel.place_at(starts, stage, pair.front)
+    }
+  } by {
+    if pair.is_joined(answer.rig.ropes, starts) {
+      stays_apart(travel, limit, steps, starts, stage, pair)
+    }
+  }
+
+  prove every rope in answer.rig.ropes {
+    travel.length_at(rope.route, starts, stage)
+      == length_at_start(rope.route, starts) * travel.parts.value() * stage.whole
+  } by {
+    prove every at in 1..rope.route.size {
+      keeps_way(travel, starts, stage, rope.route[at - 1], rope.route[at])
+    } by {
+      (from, to) = (rope.route[at - 1], rope.route[at])
+      pair = if start_of(starts, to) > start_of(starts, from) {
+        Pair { back: from, front: to }
+      } else {
+        Pair { back: to, front: from }
+      }
+
+      prove pair.is_strand(rope.route, at)
+      prove pair.is_joined(answer.rig.ropes, starts)
+    }
+
+    length_follows_stretch(travel, limit, steps, answer.places, rope.route, starts, stage)
+  }
+}
+
+spec fn are_meetings(meetings: [Pair], travel: Travel, starts: [Distance], pairs: [Pair]) -> Bool {
+  every pair: Pair {
+    meetings.has(pair) == (pairs.has(pair) and travel.ends_together(starts, pair))
+  }
+}
+
+// A first limit that isn't the haul is some pair's meeting, and falls short of the haul.
+proof fn meetings_are_true(
+  answer: Answer,
+  distances: Distances,
+  pairs: [Pair],
+  steps: [Int],
+  limit: Limit,
+  travel: Travel,
+  meetings: [Pair],
+) {
+  require is_ready(answer, distances, pairs, steps), is_first_limit(limit, distances, pairs, steps)
+  require travel.is_at(limit, steps), are_meetings(meetings, travel, distances.starts, pairs)
+  require if distances.haul is some(haul) { travel.move_of(log) != haul * travel.parts.value() }
+  claim travel.is_stopped_by(meetings, answer.rig.ropes, distances)
+}

@@ -1,0 +1,134 @@
+// What it means for a pull to be true. This goes by where the bodies stand, and measures the ropes.
+part of pull
+
+// A point in a pull, `done` / `whole` of the way through it.
+pub spec data Stage { done: Int, whole: Int }
+
+pub spec fn Stage.is_within_pull(self) -> Bool { 0 <= @done <= @whole and @whole > 0 }
+
+pub spec fn start_of(starts: [Distance], body: Int) -> Int { starts.get(body) else 0 }
+
+pub spec fn Travel.move_of(self, body: Int) -> Int { move_of(values(@moves), body) }
+
+// Where a body stands at some stage. `parts` times `whole` of these units make a tenth of a meter.
+pub spec fn Travel.place_at(self, starts: [Distance], stage: Stage, body: Int) -> Int {
+  start_of(starts, body) * @parts.value() * stage.whole + @move_of(body) * stage.done
+}
+
+pub spec fn length_at_start(route: [Size], starts: [Distance]) -> Int {
+  if route.size < 2 { return 0 }
+  span = start_of(starts, route[route.size - 1]) - start_of(starts, route[route.size - 2])
+  length_at_start(route[..route.size - 1], starts) + max(span, -span)
+}
+
+pub spec fn Travel.length_at(self, route: [Size], starts: [Distance], stage: Stage) -> Int {
+  if route.size < 2 { return 0 }
+  span = @place_at(starts, stage, route[route.size - 1])
+    - @place_at(starts, stage, route[route.size - 2])
+  @length_at(route[..route.size - 1], starts, stage) + max(span, -span)
+}
+
+// Whether the strand that ends at stop number `at` is between these two.
+pub spec fn Pair.is_strand(self, route: [Size], at: Int) -> Bool {
+  1 <= at < route.size
+    and ((route[at - 1] == @back and route[at] == @front)
+      or (route[at - 1] == @front and route[at] == @back))
+}
+
+// A strand before stop number `stops` joins the two, and `back` starts further back.
+pub spec fn Pair.is_on(self, route: [Size], starts: [Distance], stops: Int) -> Bool {
+  start_of(starts, @back) < start_of(starts, @front)
+    and any at in 1..stops { @is_strand(route, at) }
+}
+
+pub spec fn Pair.is_joined(self, ropes: [Rope], starts: [Distance]) -> Bool {
+  any rope in ropes { @is_on(rope.route, starts, rope.route.size) }
+}
+
+// Each of the strands before stop number `stops` starts with some length, the way that it pulls.
+pub spec fn starts_taut(places: [Int], route: [Size], starts: [Distance], stops: Int) -> Bool {
+  every at in 1..min(stops, route.size) {
+    span = start_of(starts, route[at]) - start_of(starts, route[at - 1])
+    if entry(places, route[at]) > entry(places, route[at - 1]) { span > 0 } else { span < 0 }
+  }
+}
+
+pub spec fn starts_rightly(answer: Answer, starts: [Distance]) -> Bool {
+  every rope in answer.rig.ropes {
+    starts_taut(answer.places, rope.route, starts, rope.route.size)
+  }
+}
+
+// The log goes ahead and no anchor shifts. All the way, every rope keeps its length, and no
+// strand's ends pass each other.
+pub spec fn Travel.is_possible(self, rig: Rig, starts: [Distance]) -> Bool {
+  @parts.value() > 0
+    and @move_of(log) > 0
+    and (every index, body in rig.bodies {
+      if body.kind is :anchor(_) { @move_of(index) == 0 }
+    })
+    and every stage: Stage {
+      if stage.is_within_pull() { @is_possible_at(rig.ropes, starts, stage) }
+    }
+}
+
+pub spec fn Travel.is_possible_at(self, ropes: [Rope], starts: [Distance], stage: Stage) -> Bool {
+  (every rope in ropes {
+    @length_at(rope.route, starts, stage)
+      == length_at_start(rope.route, starts) * @parts.value() * stage.whole
+  })
+    and every pair: Pair {
+      if pair.is_joined(ropes, starts) {
+        @place_at(starts, stage, pair.back) <= @place_at(starts, stage, pair.front)
+      }
+    }
+}
+
+pub spec fn Travel.ends_together(self, starts: [Distance], pair: Pair) -> Bool {
+  end = Stage { done: 1, whole: 1 }
+  @place_at(starts, end, pair.back) == @place_at(starts, end, pair.front)
+}
+
+// It falls short of any haul. Some pairs end together, and these are all of them that strands join.
+pub spec fn Travel.is_stopped_by(
+  self,
+  meetings: [Pair],
+  ropes: [Rope],
+  distances: Distances,
+) -> Bool {
+  (if distances.haul is some(haul) { @move_of(log) < haul * @parts.value() })
+    and meetings.size > 0
+    and every pair: Pair {
+      meetings.has(pair)
+        == (pair.is_joined(ropes, distances.starts) and @ends_together(distances.starts, pair))
+    }
+}
+
+// However the ropes let the log go ahead, no strand gets shorter.
+pub spec fn nothing_closes(answer: Answer, starts: [Distance]) -> Bool {
+  every movement: Movement {
+    if answer.allows(movement.moves) and move_of(movement.moves, log) > 0 {
+      every pair: Pair {
+        if pair.is_joined(answer.rig.ropes, starts) {
+          move_of(movement.moves, pair.back) <= move_of(movement.moves, pair.front)
+        }
+      }
+    }
+  }
+}
+
+pub spec fn Pull.is_true(self, answer: Answer, distances: Distances) -> Bool {
+  starts = distances.starts
+  match self {
+    :hauled(travel) => {
+      travel.is_possible(answer.rig, starts)
+        and distances.haul is some(haul)
+        and travel.move_of(log) == haul * travel.parts.value()
+    }
+    :stopped(travel, meetings) => {
+      travel.is_possible(answer.rig, starts)
+        and travel.is_stopped_by(meetings, answer.rig.ropes, distances)
+    }
+    :endless => distances.haul is none and nothing_closes(answer, starts)
+  }
+}
