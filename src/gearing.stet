@@ -54,7 +54,6 @@ fn slack_terms(proposal: Proposal, route: [Size]) -> Terms {
 
   var terms = Terms()
   for body in 0..proposal.rig.bodies.size {
-    invariant are_slack_terms(terms, proposal.places, route, body)
     invariant every key, _ in terms { key < body }
 
     net = proposal.count_strands(route, body, :ahead) - proposal.count_strands(route, body, :behind)

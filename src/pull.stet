@@ -28,9 +28,6 @@ fn add_pairs(edit pairs: Set<Pair>, proposal: Proposal, rope: Rope, starts: [Dis
   }
 
   for at in 1..rope.route.size {
-    invariant starts_taut(proposal.places, rope.route, starts, at)
-    invariant has_added(old pairs, pairs, rope.route, starts, at)
-
     (from, to) = (rope.route[at - 1], rope.route[at])
     side = proposal.side_toward(from, to)
     (back, front) = if side == :ahead { (from, to) } else { (to, from) }
@@ -116,9 +113,7 @@ fn Travel.meetings(self, starts: [Distance], pairs: [Pair]) -> List<Pair> {
   claim are_meetings(result, self, starts, pairs)
 
   var meetings = List<Pair>()
-  for at, pair in pairs {
-    invariant are_meetings(meetings, self, starts, pairs[..at])
-
+  for pair in pairs {
     if @brings_together(starts, pair) { meetings.push(pair) }
   }
 

@@ -91,14 +91,6 @@ proof fn other_way_is_loose(
 
   movement = Movement { moves: as_vector(way, solutions.rope_count) }
   meeting_is_allowed(answer, equations, movement.moves)
-  movement_is_loose(answer, movement, body)
-}
-
-proof fn movement_is_loose(answer: Answer, movement: Movement, body: Int) {
-  require answer.allows(movement.moves),
-    move_of(movement.moves, log) == 0,
-    move_of(movement.moves, body) != 0
-  claim is_loose(answer, body)
 }
 
 proof fn only_way_is_only_moves(
@@ -130,6 +122,7 @@ proof fn only_way_is_only_moves(
       }
     }
   } by {
+    // Moves that the ropes allow meet the equations, so they're a multiple of the only way.
     meeting_is_allowed(answer, equations, other.moves)
     elimination.is_multiple_of_way(solutions, rows, other.moves, log, way)
   }

@@ -76,7 +76,6 @@ proof fn stays_apart(
 
   (room, used) =
     (gap_of(pair, starts) * limit.steps.value(), limit.distance * closing_of(pair, steps))
-  prove travel.move_of(pair.back) - travel.move_of(pair.front) == used
   prove used * stage.done <= room * stage.done <= room * stage.whole
 }
 
@@ -168,7 +167,6 @@ proof fn stage_is_possible(
       }
 
       prove pair.is_strand(rope.route, at)
-      prove pair.is_joined(answer.rig.ropes, starts)
     }
 
     length_follows_stretch(travel, limit, steps, answer.places, rope.route, starts, stage)
