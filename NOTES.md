@@ -49,8 +49,9 @@
 - The log and the horse can be one of a pair that meets. A pair gets one line, however many strands
   join it.
 - A start is labeled with one decimal, as `at -3.0 m`. The log has no such label.
-- With distances, nothing in the picture stands above or below anything else, even in a tie. The
-  lines under "Balance at each moving block" keep the order that they have without distances.
+- With distances, the log, the horse and each anchor and block get a column of their own in the
+  picture, even in a tie, so the sheet is wider. The lines under "Balance at each moving block" keep
+  the order that they have without distances.
 - If several `at` lines are missing, the message names them all.
 - The same file always gives the same sheet.
 - A refused rig leaves the `--out` file as it was. `--out` may not name the rig file, or an exact

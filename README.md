@@ -112,12 +112,22 @@ ropes run the same ways and their tensions are in proportion.
 - A rig that's solved isn't locked: the log can move, with no anchor shifting and every rope keeping
   its length. However the rig then moves, the horse walks the distance that's worked out for each
   meter that the log moves.
+- In the pull that's worked out from distances, the log goes ahead and no anchor shifts. All the way
+  through it, every rope keeps its length and no strand's ends pass each other.
+- That pull either takes the log exactly its haul, or falls short of any haul and ends just where a
+  strand's ends meet. The pairs that it then names are all those that meet, and no others, each with
+  the one that started further back first. Nothing ends it only if there's no haul, and no strand
+  gets shorter as the log goes ahead.
+- Travel is rounded down to a tenth of a meter, the shortfall is rounded up, and a rope's length is
+  the sum of its strands.
+- A solved rig's distances are refused only if a strand starts wrongly, or something can move while
+  the log stands still. Such a rig never gets a pull.
 - Every sheet that's printed or saved, as SVG or as text, has the notice about parallel ropes,
   friction and safe working load.
 
 The proofs start from the rig as it was read, and apart from the notice they stop at the numbers,
 before those are written on a sheet. They suppose that memory and the stack don't run out, and that
-Stet's libraries do what they claim.
+Stet's libraries do what they claim. Those about distances cover the runs that don't crash.
 
 **Checked on every run** as well: that the answer is a balance. That check is proved to pass.
 
@@ -129,14 +139,19 @@ Stet's libraries do what they claim.
   with it, or it's on the rope whose load is unknown, or among the blocks that have no order. One
   rope too many in a chain of tackles is blamed on the tackle that it's tied to. That the search for
   the block always ends with an answer is also only tested.
-- That a solved rig is always drawn, without a crash, and that the sheet shows the right numbers.
-  Tests read the SVG of generated rigs back, and check:
+- That working out a pull never crashes, that pairs which meet at once are named once each and in
+  order, and that a refusal of distances names the first faulty strand or sliding block. On
+  generated rigs, a slow model moves the bodies and measures each strand.
+- That distances leave the rest of the text summary as it was.
+- That a rig which isn't refused is always drawn, without a crash, and that the sheet shows the
+  right numbers. Tests read the SVG of generated rigs back, and check:
   - each rope's path, the numbers on its labels and each anchor's load
   - that no rope lies on another rope, a wheel or someone else's label. The room for text is an
     estimate, since the viewer picks the font.
   - that each block's balance line lists the strands that are drawn on it, and adds up
   - the advantage, and the horse's walk, bar and arrow, against a model that goes by the ropes'
     lengths alone
+  - the pull, the ropes' lengths, each start's label, and the order from left to right
   - that the notice lies on the sheet, with nothing drawn over it
 - The numbers in the text summary, on generated rigs.
 - That `--out` never overwrites the rig. It can't tell if another command changed the rig on its way
