@@ -1,9 +1,12 @@
 # Notes
 
 ## Open questions about the spec
-- **Should the message for an unknown line mention `at` and `haul`?** It still says "a line begins
-  with title, anchor, block or rope", since a file without distances has to give just what it gave
-  before they were added.
+- **What should a sheet show when the rig has no room for the whole overrun?** The ticket has the
+  log and the blocks go on with the horse, but a luff tackle with 18 m of room, `haul 17.9` and
+  `overrun 1.5` would then take its runner through the tree, against rule 7. So the overrun ends
+  where a strand's ends meet, and the sheet names the pair, after the overrun's line. The horse's
+  figure is then less than its whole overrun. Should the sheet also warn that the horse is stopped
+  by the rig, or say how much of the overrun was left?
 
 ## Rules that must always hold
 1. The pulls on every moving block cancel exactly, and every rope is taut.
@@ -21,6 +24,8 @@
 7. Every rope keeps its length throughout the pull shown, and no strand's ends pass each other.
 8. A pull that falls short of the haul, or has none, ends just where a named pair really meets.
 9. Distances never change the balance, and a rig that can't balance is refused for that first.
+10. An overrun never makes a sheet show anything going less far than it goes without one.
+11. A file without `overrun` gets just the sheet that it got before there was such a line.
 
 ## Other rules
 - The log moves ahead, an anchor's strands lead back unless it's marked `behind`, and a rope turns
@@ -48,6 +53,11 @@
   tenth of a meter shows `0.0 m`, and only what doesn't move at all `stands still`.
 - The log and the horse can be one of a pair that meets. A pair gets one line, however many strands
   join it.
+- An overrun counts only once the log has made its haul. A pull that falls short gets the sheet that
+  it gets without the line.
+- A meeting is named after an overrun only if it cuts the overrun short, even to nothing. If the
+  horse's last step ends just as a pair meets, the pair isn't named, as with a haul that's just made.
+- An `overrun` with no `haul` is reported ahead of any missing `at` line.
 - A start is labeled with one decimal, as `at -3.0 m`. The log has no such label.
 - With distances, the log, the horse and each anchor and block get a column of their own in the
   picture, even in a tie, so the sheet is wider. The lines under "Balance at each moving block" keep
