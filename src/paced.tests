@@ -321,3 +321,16 @@ test "a rig that can't balance is refused for that, whatever its distances" with
   message = "block 'a' can't balance: it's pulled one way and nothing holds it back"
   expect_result(rig, CommandResult { exit_code: 1, stderr: "pulley: {message}\n" })
 }
+
+test "a mistake in an overrun, or an unknown word, is given its line" with scenarios {
+  (lines, message) = each(
+    ("overrun 2", "line 3: an overrun needs a haul"),
+    ("haul 25\noverrun 0", "line 4: the overrun has to be above 0"),
+    (
+      "hual 25",
+      "line 3: a line begins with title, anchor, block, rope, at, haul or overrun, not 'hual'",
+    ),
+  )
+  rig = "rope chain: log > horse\nat horse: 3.5\n{lines}\n"
+  expect_result(rig, CommandResult { exit_code: 2, stderr: "pulley: {message}\n" })
+}

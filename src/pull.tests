@@ -101,7 +101,7 @@ fn Trial.meetings_at(self, top: Int, bottom: Int) -> List<Pair> {
 // Returns the kind of ending, having checked the pull against the model.
 fn compare(balanced: Balanced) -> Text {
   rig = balanced.proposal.rig
-  Distances { starts, haul } = rig.distances else panic("it has distances")
+  Distances { starts, haul, .. } = rig.distances else panic("it has distances")
   pull = Pull.of(balanced) catch :free_to_slide(_) { return "slides" }
   rates =
     List.filled_by(starts.size, body => rate_of(balanced.proposal, body) else panic("it slides"))

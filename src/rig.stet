@@ -15,9 +15,10 @@ pub data Rope { name: Text, route: List<Size> }
 // In tenths of a meter, ahead of where the log starts.
 pub type Distance = Int where -10_000 <= it <= 10_000
 pub type Haul = Distance where it > 0
+pub type Overrun = Haul
 
-// Where each body starts, and how far the log has to go.
-pub data Distances { starts: List<Distance>, haul: Haul? }
+// Where each body starts, how far the log has to go, and how far the horse walks on after that.
+pub data Distances { starts: List<Distance>, haul: Haul?, overrun: Overrun? = none }
 
 pub data Rig { title: Text, bodies: List<Body>, ropes: List<Rope>, distances: Distances? = none }
 

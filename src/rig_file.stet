@@ -1,7 +1,8 @@
 // Reads the text in which a logger lists a rig. README.md describes it.
 import unicode
 import ./rig {
-  Body, Distance, Distances, Haul, Kind, Rig, Rope, horse, is_route, lists_log_and_horse, log,
+  Body, Distance, Distances, Haul, Kind, Overrun, Rig, Rope, horse, is_route, lists_log_and_horse,
+  log,
 }
 
 // `line` is none for a mistake in the file as a whole.
@@ -14,6 +15,7 @@ type ListedRope { line: Int, name: Text, stops: List<Text> }
   claim @stops.size >= 2
 
 type ListedStart { line: Int, name: Text, distance: Distance }
+type ListedOverrun { line: Int, distance: Overrun }
 
 type Listing {
   title: Text? = none,
@@ -24,6 +26,7 @@ type Listing {
   rope_keys: Set<Text> = Set(),
   start_by_key: Map<Text, ListedStart> = Map(),
   haul: Haul? = none,
+  overrun: ListedOverrun? = none,
 }
   claim @body_lines.size == @bodies.size
   claim every _, body in @body_by_key { body < @bodies.size }
@@ -114,6 +117,13 @@ fn Listing.add_haul(edit self, text: Str, line: Int) {
   @haul = haul
 }
 
+fn Listing.add_overrun(edit self, text: Str, line: Int) {
+  if @overrun is not none { fail Mistake { line, message: "there's already an overrun" } }
+  distance = Overrun.of(read_distance(text, line))
+    else fail Mistake { line, message: "the overrun has to be above 0" }
+  @overrun = ListedOverrun { line, distance }
+}
+
 fn Listing.add_line(edit self, raw: Str, line: Int) {
   claim if succeeds and lists_log_and_horse(old @bodies) { lists_log_and_horse(@bodies) }
 
@@ -136,9 +146,10 @@ fn Listing.add_line(edit self, raw: Str, line: Int) {
     "rope" => @add_rope(rest, line)
     "at" => @add_start(rest, line)
     "haul" => @add_haul(rest, line)
+    "overrun" => @add_overrun(rest, line)
     else => fail Mistake {
       line,
-      message: "a line begins with title, anchor, block or rope, not '{keyword}'",
+      message: "a line begins with title, anchor, block, rope, at, haul or overrun, not '{keyword}'",
     }
   }
 }
@@ -171,6 +182,10 @@ fn Listing.route_of(self, rope: ListedRope) -> List<Size> {
 
 // Returns none if the file has neither an `at` line nor a haul.
 fn Listing.distances(self) -> Distances? {
+  if @haul is none and @overrun is some(overrun) {
+    fail Mistake { line: overrun.line, message: "an overrun needs a haul" }
+  }
+
   if @start_by_key.is_empty() and @haul is none { return none }
 
   var given = Map<Size, Distance>()
@@ -193,7 +208,7 @@ fn Listing.distances(self) -> Distances? {
     fail Mistake { line: none, message: "there's no 'at' line for {missing.join(" or ")}" }
   }
 
-  Distances { starts, haul: @haul }
+  Distances { starts, haul: @haul, overrun: @overrun?.distance }
 }
 
 fn Listing.finish(self) -> Rig {

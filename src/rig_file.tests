@@ -24,7 +24,8 @@ test "reads a rig, whatever its order, case and spacing" {
 expect parse("rope trace: log > horse").title == "Pulley rigging"
 
 test "says what's wrong with a line" {
-  expect mistake_in("tree oak") == "1: a line begins with title, anchor, block or rope, not 'tree'"
+  expect mistake_in("tree oak")
+    == "1: a line begins with title, anchor, block, rope, at, haul or overrun, not 'tree'"
   expect mistake_in("title a; title b") == "2: there's already a title"
   expect mistake_in("title") == "1: the title is missing"
   expect mistake_in("block") == "1: a name is missing"
@@ -57,6 +58,13 @@ test "reads distances from anywhere in the file, in tenths of a meter" {
   expect parse(text.replace("HAUL 8", "")).distances
     == Distances { starts: [0, -30, 125], haul: none }
   expect parse("rope trace: log > horse").distances is none
+}
+
+test "reads an overrun, before or after its haul" {
+  rig = "rope a: log > horse\nat horse: 3\nhaul 8"
+  expect parse(each("OverRun 1.5\n{rig}", "{rig}\noverrun 1.5")).distances
+    == Distances { starts: [0, 30], haul: 80, overrun: 15 }
+  expect parse("{rig}\noverrun 1000").distances?.overrun == 10_000
 }
 
 test "reads every distance from -1000 to 1000" {
@@ -95,7 +103,7 @@ test "any other number is a mistake" {
     "1001",
     "18446744073709551617",
   )
-  expect mistake_in("rope a: log > horse; {each("at horse:", "haul")} {bad}")
+  expect mistake_in("rope a: log > horse; {each("at horse:", "haul", "overrun")} {bad}")
     == "2: a distance is a number from -1000 to 1000 with at most one decimal, not '{bad}'"
 }
 
@@ -110,4 +118,14 @@ test "says what's wrong with the distances" {
   expect mistake_in("{rig}; at Log: 0") == "3: the log is always at 0, so it has no 'at' line"
   expect mistake_in("{rig}; at horse: 5") == "0: there's no 'at' line for 'oak'"
   expect mistake_in("{rig}; haul 5") == "0: there's no 'at' line for 'horse' or 'oak'"
+}
+
+test "says what's wrong with an overrun" {
+  rig = "rope a: log > horse"
+  expect mistake_in("{rig}; haul 5; overrun 1; overrun 1") == "4: there's already an overrun"
+  expect mistake_in("{rig}; haul 5; overrun {each("0", "-0.0", "-2")}")
+    == "3: the overrun has to be above 0"
+  expect mistake_in("{rig}; overrun 1; {each("", "at horse: 3")}") == "2: an overrun needs a haul"
+  expect mistake_in("anchor oak; rope a: log > oak > horse; overrun 1; at oak: 5")
+    == "3: an overrun needs a haul"
 }
