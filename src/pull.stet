@@ -7,7 +7,7 @@ import ./balance { Answer, Balanced, Movement, Proposal, move_of, stretch }
 import ./gearing { are_only_moves, is_loose, values }
 import ./linear { entry }
 import ./refusal { Refusal }
-import ./rig { Distance, Distances, Haul, Rig, Rope, log }
+import ./rig { Distance, Distances, Haul, Rig, Rope, horse, log }
 
 // The two ends of a strand. `back` starts further back.
 pub data Pair { back: Size, front: Size }
@@ -15,10 +15,15 @@ pub data Pair { back: Size, front: Size }
 // How far ahead each body goes. So that they're exact, `parts` of these make a tenth of a meter.
 pub data Travel { moves: List<Integer>, parts: Integer }
 
-pub type Pull = hauled(Travel) | stopped(Travel, meetings: List<Pair>) | endless
+// An overrun has meetings only if they cut it short.
+pub type Pull =
+  | hauled(Travel)
+  | overran(Travel, meetings: List<Pair>)
+  | stopped(Travel, meetings: List<Pair>)
+  | endless
 
 // A point in the pull: when something that moves `steps` has covered `distance`.
-data Limit { distance: Int, steps: Integer }
+data Limit { distance: Integer, steps: Integer }
 
 // Adds the pairs that a rope's strands join. Fails if one doesn't start the way that it pulls.
 fn add_pairs(edit pairs: Set<Pair>, proposal: Proposal, rope: Rope, starts: [Distance]) {
@@ -69,20 +74,37 @@ fn Pair.gap(self, starts: [Distance]) -> Int { starts[@front] - starts[@back] }
 fn Pair.closing(self, moves: [Integer]) -> Integer { moves[@back].sub(moves[@front]) }
 
 fn Limit.is_before(self, other: Limit) -> Bool {
-  other.steps.mul_int(@distance).compare(@steps.mul_int(other.distance)) < 0
+  other.steps.mul(@distance).compare(@steps.mul(other.distance)) < 0
 }
 
-// Returns none if there's no haul, and no pair draws together.
-fn first_limit(distances: Distances, pairs: [Pair], steps: [Integer]) -> Limit? {
-  proved require move_of(values(steps), log) > 0
-  proved require every pair in pairs { gap_of(pair, distances.starts) > 0 }
-  claim is_first_limit(result, distances, pairs, values(steps))
+// Where the horse would stop if nothing met: at the haul, or its overrun beyond that. Returns none
+// if there's no haul.
+fn goal_of(distances: Distances, steps: [Integer]) -> Limit? {
+  require not steps[horse].is_zero()
 
-  var first = distances.haul.map(haul => Limit { distance: haul, steps: steps[log] })
+  haul = try distances.haul
+  overrun = distances.overrun
+    else return Limit { distance: Integer.from_int(haul), steps: steps[log] }
+
+  // This is haul / steps[log] + overrun / stride.
+  stride = steps[horse].abs()
+  Limit {
+    distance: stride.mul_int(haul).add(steps[log].mul_int(overrun)),
+    steps: steps[log].mul(stride),
+  }
+}
+
+// Returns none if there's no goal, and no pair draws together.
+fn first_limit(goal: Limit?, starts: [Distance], pairs: [Pair], steps: [Integer]) -> Limit? {
+  proved require if goal is some(limit) { limit.is_ahead() }
+  proved require every pair in pairs { gap_of(pair, starts) > 0 }
+  claim is_first_limit(result, goal, starts, pairs, values(steps))
+
+  var first = goal
   for at, pair in pairs {
-    invariant is_first_limit(first, distances, pairs[..at], values(steps))
+    invariant is_first_limit(first, goal, starts, pairs[..at], values(steps))
 
-    limit = Limit { distance: pair.gap(distances.starts), steps: pair.closing(steps) }
+    limit = Limit { distance: Integer.from_int(pair.gap(starts)), steps: pair.closing(steps) }
     if limit.steps.sign() <= 0 { continue }
     if first is some(earlier) and not limit.is_before(earlier) { continue }
     first = limit
@@ -94,13 +116,13 @@ fn first_limit(distances: Distances, pairs: [Pair], steps: [Integer]) -> Limit? 
 fn Limit.travel(self, steps: [Integer]) -> Travel {
   claim result.is_at(self, values(steps))
 
-  Travel { moves: steps.map(step => step.mul_int(@distance)), parts: @steps }
+  Travel { moves: steps.map(step => step.mul(@distance)), parts: @steps }
 }
 
 fn Travel.makes(self, haul: Haul) -> Bool {
-  claim result == (@move_of(log) == haul * @parts.value())
+  claim result == (@move_of(log) >= haul * @parts.value())
 
-  @moves[log].compare(@parts.mul_int(haul)) == 0
+  @moves[log].compare(@parts.mul_int(haul)) >= 0
 }
 
 fn Travel.brings_together(self, starts: [Distance], pair: Pair) -> Bool {
@@ -138,13 +160,16 @@ pub fn Pull.of(balanced: Balanced) -> Pull? {
   distances = try balanced.proposal.rig.distances
   pairs = joined_pairs(balanced.proposal, distances.starts)
   steps = gearing.steps_of(balanced)
-  limit = first_limit(distances, pairs, steps) else return :endless
+  goal = goal_of(distances, steps)
+  limit = first_limit(goal, distances.starts, pairs, steps) else return :endless
   travel = limit.travel(steps)
   proof first_limit_is_possible(answer, distances, pairs, values(steps), limit, travel)
-  if distances.haul is some(haul) and travel.makes(haul) { return :hauled(travel) }
+  if goal is some(end) and not limit.is_before(end) {
+    return if distances.overrun is none { :hauled(travel) } else { :overran(travel, []) }
+  }
 
   meetings = travel.meetings(distances.starts, pairs)
-  proof meetings_are_true(answer, distances, pairs, values(steps), limit, travel, meetings)
+  if distances.haul is some(haul) and travel.makes(haul) { return :overran(travel, meetings) }
   :stopped(travel, meetings)
 }
 
@@ -167,6 +192,16 @@ pub fn Travel.shortfall(self, haul: Haul) -> Integer {
   }
 
   Integer.from_int(haul).sub(@tenths(log))
+}
+
+// How many whole tenths of a meter the log goes beyond its haul.
+pub fn Travel.past_mark(self, haul: Haul) -> Integer {
+  claim if @parts.value() > 0 and @move_of(log) > 0 {
+    past = @move_of(log) - haul * @parts.value()
+    result.value() * @parts.value() <= past < (result.value() + 1) * @parts.value()
+  }
+
+  @tenths(log).sub_int(haul)
 }
 
 // In tenths of a meter.

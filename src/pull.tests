@@ -13,9 +13,10 @@ fn outcome(routes: Str, lines: Str) -> Text {
   match pull else panic("it has distances") {
     :endless => "endless"
     :hauled(travel) => "{fraction.Fraction(travel.moves[log], travel.parts)} hauled"
-    :stopped(travel, meetings) => {
-      names = meetings.map(pair => "{bodies[pair.back].name}-{bodies[pair.front].name}")
-      "{fraction.Fraction(travel.moves[log], travel.parts)} {names.join(" ")}"
+    :stopped(travel, meetings) | :overran(travel, meetings) => {
+      var words = meetings.map(pair => "{bodies[pair.back].name}-{bodies[pair.front].name}")
+      if pull is some(:overran(_, _)) { words.insert(0, "overran") }
+      "{fraction.Fraction(travel.moves[log], travel.parts)} {words.join(" ")}"
     }
   }
 }
@@ -28,6 +29,24 @@ test "the haul or a meeting ends the pull, whichever comes first" {
   expect outcome(luff, "{starts}; haul 18.1") == "180 a-oak"
   expect outcome("log horse", "at horse: 3") == "endless"
   expect outcome("log horse", "at horse: 3; haul 1000") == "10000 hauled"
+}
+
+test "an overrun is the horse's walk, whichever way that is, and however it's geared" {
+  expect outcome("log oak horse", "at oak: 9; at horse: 0; haul 2; overrun 1") == "30 overran"
+  expect outcome("log a, a oak a horse", "at a: 2; at oak: 20; at horse: 6; haul 1; overrun 0.1")
+    == "31/3 overran"
+  expect outcome("log a stump, a horse", "at stump: -1; at a: 9; at horse: 10; haul 1; overrun 1")
+    == "30 overran"
+  expect outcome("log horse", "at horse: 3; haul 1000; overrun 1000") == "20000 overran"
+}
+
+test "a meeting cuts an overrun short, and is named only if it does" {
+  (luff, starts) = ("log a, a oak a horse", "at a: 2; at oak: 20; at horse: 6")
+  expect outcome(luff, "{starts}; haul 17.5; overrun 1.4") == "539/3 overran"
+  expect outcome(luff, "{starts}; haul 17.5; overrun 1.5") == "180 overran"
+  expect outcome(luff, "{starts}; haul 17.5; overrun 1.6") == "180 overran a-oak"
+  expect outcome(luff, "{starts}; haul 18; overrun {each("0.1", "1000")}") == "180 overran a-oak"
+  expect outcome(luff, "{starts}; haul 18.1; overrun 1.5") == "180 a-oak"
 }
 
 test "the log can meet something too, and the travel is exact" {
@@ -101,7 +120,7 @@ fn Trial.meetings_at(self, top: Int, bottom: Int) -> List<Pair> {
 // Returns the kind of ending, having checked the pull against the model.
 fn compare(balanced: Balanced) -> Text {
   rig = balanced.proposal.rig
-  Distances { starts, haul, .. } = rig.distances else panic("it has distances")
+  Distances { starts, haul, overrun } = rig.distances else panic("it has distances")
   pull = Pull.of(balanced) catch :free_to_slide(_) { return "slides" }
   rates =
     List.filled_by(starts.size, body => rate_of(balanced.proposal, body) else panic("it slides"))
@@ -112,7 +131,7 @@ fn compare(balanced: Balanced) -> Text {
       return "endless"
     }
     :hauled(travel) => (travel, List<Pair>())
-    :stopped(travel, meetings) => (travel, meetings)
+    :stopped(travel, meetings) | :overran(travel, meetings) => (travel, meetings)
   }
 
   moves = travel.moves.map(moved => moved.to_int() else panic("it's too far"))
@@ -123,8 +142,23 @@ fn compare(balanced: Balanced) -> Text {
 
   met = trial.meetings_at(top, bottom)
   if pull is some(:hauled(_)) {
-    expect haul is some(wanted) and top == wanted * bottom
+    expect haul is some(wanted) and top == wanted * bottom and overrun is none
     return if met.is_empty() { "hauled" } else { "just hauled" }
+  }
+
+  if pull is some(:overran(_, _)) {
+    (some(wanted), some(allowed)) = (haul, overrun) else panic("it has a haul and an overrun")
+    (at_mark, unit) = trial.places_at(wanted * bottom, bottom)
+    (at_end, _) = trial.places_at(top, bottom)
+    walked_on = (at_end[horse] - at_mark[horse]) * balanced.horse_heading().sign()
+    expect 0 <= walked_on <= allowed * unit
+    if walked_on == allowed * unit {
+      expect meetings == []
+      return if met.is_empty() { "overran" } else { "just overran" }
+    }
+
+    expect meetings == met and not met.is_empty()
+    return if walked_on == 0 { "no room to overrun" } else { "overrun cut short" }
   }
 
   expect meetings == met and not met.is_empty()
@@ -142,7 +176,8 @@ test "agrees with the model, for every kind of ending" {
   }
 
   expect endings.has_all(Set<Text>.of([
-    "endless", "hauled", "just hauled", "several meet", "meet", "short",
+    "endless", "hauled", "just hauled", "several meet", "meet", "short", "overran", "just overran",
+    "no room to overrun", "overrun cut short",
   ]))
 }
 

@@ -1,7 +1,7 @@
 // Rigs for the tests of every module.
 import random
 import ./balance { Balanced }
-import ./rig { Distance, Distances, Haul, Rig, log }
+import ./rig { Distance, Distances, Haul, Overrun, Rig, log }
 import ./rig_file
 import ./solver
 
@@ -148,9 +148,11 @@ pub fn random_paced(balanced: Balanced, seed: u64) -> Balanced {
     }
   }
 
+  haul = Haul.of(rng.below(2) * (1 + rng.below(spread)))
   rig.distances = Distances {
     starts: starts.map(start => Distance(start - starts[log])),
-    haul: Haul.of(rng.below(2) * (1 + rng.below(spread))),
+    haul,
+    overrun: if haul is none { none } else { Overrun.of(rng.below(2) * (1 + rng.below(spread))) },
   }
 
   solver.solve(rig) catch refusal { panic("{refusal.message()}") }

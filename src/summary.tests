@@ -82,7 +82,7 @@ test "distances only add two sections, which show the pull and the ropes' length
   pull = Pull.of(balanced) catch :free_to_slide(_) { return }
 
   var added = "One pull\n"
-  if pull is some(:hauled(travel) | :stopped(travel, _)) {
+  if pull is some(:hauled(travel) | :overran(travel, _) | :stopped(travel, _)) {
     moves = travel.moves.map(moved => moved.to_int() else panic("it's too far"))
     parts = travel.parts.to_int() else panic("it's too fine")
     blocks =
@@ -95,19 +95,25 @@ test "distances only add two sections, which show the pull and the ropes' length
       )
     }
 
-    if pull is some(:stopped(_, meetings)) {
+    if pull is not some(:stopped(_, _)) {
+      added.add("  The log makes its haul in one pull.\n")
+      if distances.overrun is not none and distances.haul is some(haul) {
+        past = as_meters((moves[log] - haul * parts) / parts)
+        added.add("  The overrun takes the log {past} past its mark.\n")
+      }
+    }
+
+    if pull is some(:overran(_, meetings) | :stopped(_, meetings)) {
       for pair in meetings {
         (back, front) = (rig.bodies[pair.back].name, rig.bodies[pair.front].name)
         added.add("  The pull ends when {back} meets {front}.\n")
       }
+    }
 
-      if distances.haul is some(haul) {
-        added.add(
-          "  The log is still {as_meters((haul * parts - moves[log]).ceil_div(parts))} short.\n"
-        )
-      }
-    } else {
-      added.add("  The log makes its haul in one pull.\n")
+    if pull is some(:stopped(_, _)) and distances.haul is some(haul) {
+      added.add(
+        "  The log is still {as_meters((haul * parts - moves[log]).ceil_div(parts))} short.\n"
+      )
     }
   } else {
     added.add("  Nothing in the rig ends the pull.\n")

@@ -89,19 +89,24 @@ pub spec fn Travel.ends_together(self, starts: [Distance], pair: Pair) -> Bool {
   @place_at(starts, end, pair.back) == @place_at(starts, end, pair.front)
 }
 
-// It falls short of any haul. Some pairs end together, and these are all of them that strands join.
+// Some pairs end together, and these are all of them that strands join.
 pub spec fn Travel.is_stopped_by(
   self,
   meetings: [Pair],
   ropes: [Rope],
-  distances: Distances,
+  starts: [Distance],
 ) -> Bool {
-  (if distances.haul is some(haul) { @move_of(log) < haul * @parts.value() })
-    and meetings.size > 0
-    and every pair: Pair {
-      meetings.has(pair)
-        == (pair.is_joined(ropes, distances.starts) and @ends_together(distances.starts, pair))
-    }
+  meetings.size > 0 and every pair: Pair {
+    meetings.has(pair) == (pair.is_joined(ropes, starts) and @ends_together(starts, pair))
+  }
+}
+
+// How much of its overrun the horse has yet to walk, in some unit. It did as large a share of its
+// walk after the mark as the log did of its travel.
+pub spec fn Travel.overrun_left(self, haul: Int, overrun: Int) -> Int {
+  walk = max(@move_of(horse), -@move_of(horse))
+  past = @move_of(log) - haul * @parts.value()
+  overrun * @parts.value() * @move_of(log) - walk * past
 }
 
 // However the ropes let the log go ahead, no strand gets shorter.
@@ -122,12 +127,27 @@ pub spec fn Pull.is_true(self, answer: Answer, distances: Distances) -> Bool {
   match self {
     :hauled(travel) => {
       travel.is_possible(answer.rig, starts)
+        and distances.overrun is none
         and distances.haul is some(haul)
         and travel.move_of(log) == haul * travel.parts.value()
     }
+    :overran(travel, meetings) => {
+      haul = distances.haul else return false
+      overrun = distances.overrun else return false
+      left = travel.overrun_left(haul, overrun)
+      travel.is_possible(answer.rig, starts)
+        and travel.move_of(log) >= haul * travel.parts.value()
+        and left >= 0
+        and if left == 0 {
+          meetings.size == 0
+        } else {
+          travel.is_stopped_by(meetings, answer.rig.ropes, starts)
+        }
+    }
     :stopped(travel, meetings) => {
       travel.is_possible(answer.rig, starts)
-        and travel.is_stopped_by(meetings, answer.rig.ropes, distances)
+        and (if distances.haul is some(haul) { travel.move_of(log) < haul * travel.parts.value() })
+        and travel.is_stopped_by(meetings, answer.rig.ropes, starts)
     }
     :endless => distances.haul is none and nothing_closes(answer, starts)
   }

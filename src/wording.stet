@@ -2,7 +2,7 @@
 import big { Integer }
 import ./balance { Balanced }
 import ./fraction { Fraction }
-import ./pull { Pull, Travel, rope_length }
+import ./pull { Pair, Pull, Travel, rope_length }
 import ./rig { Distances, Rig, Side, horse, log }
 
 pub data Section { heading: Text, lines: List<Text> }
@@ -12,6 +12,7 @@ pub const notice =
 
 pub const balance_heading = "Balance at each moving block"
 pub const unit_key = "P is the horse's pull."
+const haul_made = "The log makes its haul in one pull."
 
 pub fn force(multiple: Fraction) -> Text { "{multiple} P" }
 
@@ -102,17 +103,24 @@ fn travel_lines(rig: Rig, travel: Travel) -> List<Text> {
   })
 }
 
+fn meeting_lines(rig: Rig, meetings: [Pair]) -> List<Text> {
+  meetings.map(pair => {
+    "The pull ends when {rig.bodies[pair.back].name} meets {rig.bodies[pair.front].name}."
+  })
+}
+
 fn pull_lines(rig: Rig, distances: Distances, pull: Pull) -> List<Text> {
   match pull {
     :endless => ["Nothing in the rig ends the pull."]
-    :hauled(travel) => travel_lines(rig, travel) + ["The log makes its haul in one pull."]
+    :hauled(travel) => travel_lines(rig, travel) + [haul_made]
+    :overran(travel, meetings) => {
+      past = travel.past_mark(distances.haul else panic("an overrun follows a haul"))
+      travel_lines(rig, travel)
+        + [haul_made, "The overrun takes the log {meters(past)} past its mark."]
+        + meeting_lines(rig, meetings)
+    }
     :stopped(travel, meetings) => {
-      var lines = travel_lines(rig, travel)
-      for pair in meetings {
-        (back, front) = (rig.bodies[pair.back].name, rig.bodies[pair.front].name)
-        lines.push("The pull ends when {back} meets {front}.")
-      }
-
+      var lines = travel_lines(rig, travel) + meeting_lines(rig, meetings)
       if distances.haul is some(haul) {
         lines.push("The log is still {meters(travel.shortfall(haul))} short.")
       }

@@ -25,35 +25,42 @@ spec fn closing_of(pair: Pair, moves: [Int]) -> Int {
   move_of(moves, pair.back) - move_of(moves, pair.front)
 }
 
+spec fn Limit.is_ahead(self) -> Bool { @distance.value() > 0 and @steps.value() > 0 }
+
 spec fn Limit.equals(self, distance: Int, steps: Int) -> Bool {
-  @distance == distance and @steps.value() == steps
+  @distance.value() == distance and @steps.value() == steps
 }
 
 spec fn Limit.is_within(self, distance: Int, steps: Int) -> Bool {
-  @distance * steps <= distance * @steps.value()
+  @distance.value() * steps <= distance * @steps.value()
 }
 
-// It's the haul or one of these pairs' meetings, and none of them comes sooner.
-spec fn is_first_limit(first: Limit?, distances: Distances, pairs: [Pair], steps: [Int]) -> Bool {
-  limit = first
-    else return distances.haul is none and every pair in pairs { closing_of(pair, steps) <= 0 }
-  limit.distance > 0
-    and limit.steps.value() > 0
-    and (if distances.haul is some(haul) { limit.is_within(haul, move_of(steps, log)) })
-    and (every pair in pairs {
-      limit.is_within(gap_of(pair, distances.starts), closing_of(pair, steps))
-    })
-    and ((distances.haul is some(haul) and limit.equals(haul, move_of(steps, log)))
-      or any pair in pairs {
-        limit.equals(gap_of(pair, distances.starts), closing_of(pair, steps))
-      })
+spec fn Limit.is_within_all(self, starts: [Distance], pairs: [Pair], steps: [Int]) -> Bool {
+  @is_ahead() and every pair in pairs { @is_within(gap_of(pair, starts), closing_of(pair, steps)) }
+}
+
+// It's the goal or one of these pairs' meetings, and none of them comes sooner.
+spec fn is_first_limit(
+  first: Limit?,
+  goal: Limit?,
+  starts: [Distance],
+  pairs: [Pair],
+  steps: [Int],
+) -> Bool {
+  limit = first else return goal is none and every pair in pairs { closing_of(pair, steps) <= 0 }
+  limit.is_within_all(starts, pairs, steps)
+    and (if goal is some(end) { limit.is_within(end.distance.value(), end.steps.value()) })
+    and ((goal is some(end) and limit.equals(end.distance.value(), end.steps.value()))
+      or any pair in pairs { limit.equals(gap_of(pair, starts), closing_of(pair, steps)) })
 }
 
 // `travel` is what these steps have come to at this limit.
 spec fn Travel.is_at(self, limit: Limit, steps: [Int]) -> Bool {
   @parts.value() == limit.steps.value()
     and @moves.size == steps.size
-    and every body in 0..steps.size { @move_of(body) == move_of(steps, body) * limit.distance }
+    and every body in 0..steps.size {
+      @move_of(body) == move_of(steps, body) * limit.distance.value()
+    }
 }
 
 spec fn is_ready(answer: Answer, distances: Distances, pairs: [Pair], steps: [Int]) -> Bool {
@@ -75,7 +82,7 @@ proof fn stays_apart(
   claim travel.place_at(starts, stage, pair.back) <= travel.place_at(starts, stage, pair.front)
 
   (room, used) =
-    (gap_of(pair, starts) * limit.steps.value(), limit.distance * closing_of(pair, steps))
+    (gap_of(pair, starts) * limit.steps.value(), limit.distance.value() * closing_of(pair, steps))
   prove used * stage.done <= room * stage.done <= room * stage.whole
 }
 
@@ -93,7 +100,7 @@ proof fn length_follows_stretch(
   require every at in 1..route.size { keeps_way(travel, starts, stage, route[at - 1], route[at]) }
   claim travel.length_at(route, starts, stage)
     == length_at_start(route, starts) * travel.parts.value() * stage.whole
-      + stretch(places, route, steps) * limit.distance * stage.done
+      + stretch(places, route, steps) * limit.distance.value() * stage.done
 
   if route.size >= 2 {
     length_follows_stretch(travel, limit, steps, places, route[..route.size - 1], starts, stage)
@@ -113,7 +120,8 @@ proof fn first_limit_is_possible(
   limit: Limit,
   travel: Travel,
 ) {
-  require is_ready(answer, distances, pairs, steps), is_first_limit(limit, distances, pairs, steps)
+  require is_ready(answer, distances, pairs, steps),
+    limit.is_within_all(distances.starts, pairs, steps)
   require travel.is_at(limit, steps)
   claim travel.is_possible(answer.rig, distances.starts)
 
@@ -137,7 +145,8 @@ proof fn stage_is_possible(
   travel: Travel,
   stage: Stage,
 ) {
-  require is_ready(answer, distances, pairs, steps), is_first_limit(limit, distances, pairs, steps)
+  require is_ready(answer, distances, pairs, steps),
+    limit.is_within_all(distances.starts, pairs, steps)
   require travel.is_at(limit, steps), stage.is_within_pull()
   claim travel.is_possible_at(answer.rig.ropes, distances.starts, stage)
 
@@ -177,20 +186,4 @@ spec fn are_meetings(meetings: [Pair], travel: Travel, starts: [Distance], pairs
   every pair: Pair {
     meetings.has(pair) == (pairs.has(pair) and travel.ends_together(starts, pair))
   }
-}
-
-// A first limit that isn't the haul is some pair's meeting, and falls short of the haul.
-proof fn meetings_are_true(
-  answer: Answer,
-  distances: Distances,
-  pairs: [Pair],
-  steps: [Int],
-  limit: Limit,
-  travel: Travel,
-  meetings: [Pair],
-) {
-  require is_ready(answer, distances, pairs, steps), is_first_limit(limit, distances, pairs, steps)
-  require travel.is_at(limit, steps), are_meetings(meetings, travel, distances.starts, pairs)
-  require if distances.haul is some(haul) { travel.move_of(log) != haul * travel.parts.value() }
-  claim travel.is_stopped_by(meetings, answer.rig.ropes, distances)
 }
