@@ -265,6 +265,297 @@ test "a pull that nothing ends" with scenarios {
   expect_result(rig, CommandResult { stdout: sheet })
 }
 
+test "an overrun takes the log past its mark" with scenarios {
+  rig = """
+    title Luff tackle on a stuck log
+    anchor big oak
+    block runner
+    rope choker: log > runner
+    rope fall: runner > big oak > runner > horse
+    at runner: 2
+    at big oak: 20
+    at horse: 6
+    haul 10
+    overrun 1.5
+    """
+
+  sheet = """
+    Luff tackle on a stuck log
+    Advantage 3 : 1
+    For each meter the log moves, the horse walks 3 m the same way.
+
+    Tension in each rope
+      choker: 3 P
+      fall: 1 P
+
+    Load on each anchor
+      big oak: 2 P
+
+    Balance at each moving block
+      runner: 3 P (choker) behind = 3 × 1 P (fall) ahead
+
+    One pull
+      log: 10.5 m ahead
+      runner: 10.5 m ahead
+      horse: 31.5 m ahead
+      The log makes its haul in one pull.
+      The overrun takes the log 0.5 m past its mark.
+
+    Length of each rope, without knots or turns
+      choker: 2.0 m
+      fall: 40.0 m
+
+    P is the horse's pull.
+    This sheet assumes parallel ropes and no friction. It gives no safe working load.
+
+    """
+
+  expect_result(rig, CommandResult { stdout: sheet })
+}
+
+test "an overrun goes the way that the horse was going" with scenarios {
+  rig = """
+    title Spanish burton
+    anchor big oak
+    block lower block
+    block flying block
+    rope choker: log > lower block
+    rope runner: lower block > big oak > flying block
+    rope fall: big oak > lower block > flying block > horse
+    at lower block: 1
+    at flying block: 18
+    at big oak: 20
+    at horse: 12
+    haul 3
+    overrun 1.1
+    """
+
+  sheet = """
+    Spanish burton
+    Advantage 4 : 1
+    For each meter the log moves, the horse walks 4 m the opposite way.
+
+    Tension in each rope
+      choker: 4 P
+      runner: 2 P
+      fall: 1 P
+
+    Load on each anchor
+      big oak: 5 P
+
+    Balance at each moving block
+      lower block: 4 P (choker) behind = 2 P (runner) + 2 × 1 P (fall) ahead
+      flying block: 2 × 1 P (fall) behind = 2 P (runner) ahead
+
+    One pull
+      log: 3.2 m ahead
+      lower block: 3.2 m ahead
+      flying block: 3.2 m back
+      horse: 13.1 m back
+      The log makes its haul in one pull.
+      The overrun takes the log 0.2 m past its mark.
+
+    Length of each rope, without knots or turns
+      choker: 1.0 m
+      runner: 21.0 m
+      fall: 42.0 m
+
+    P is the horse's pull.
+    This sheet assumes parallel ropes and no friction. It gives no safe working load.
+
+    """
+
+  expect_result(rig, CommandResult { stdout: sheet })
+}
+
+test "an overrun's figures are exact until they're rounded down" with scenarios {
+  rig = """
+    title Tackle on tackle
+    anchor big oak
+    anchor beech
+    block runner
+    block second runner
+    rope choker: log > runner
+    rope main fall: runner > big oak > runner > second runner
+    rope hauling fall: beech > second runner > horse
+    at runner: 1.5
+    at second runner: 4
+    at big oak: 20
+    at beech: 22
+    at horse: 7
+    haul 4
+    overrun 0.5
+    """
+
+  sheet = """
+    Tackle on tackle
+    Advantage 6 : 1
+    For each meter the log moves, the horse walks 6 m the same way.
+
+    Tension in each rope
+      choker: 6 P
+      main fall: 2 P
+      hauling fall: 1 P
+
+    Load on each anchor
+      big oak: 4 P
+      beech: 1 P
+
+    Balance at each moving block
+      runner: 6 P (choker) behind = 3 × 2 P (main fall) ahead
+      second runner: 2 P (main fall) behind = 2 × 1 P (hauling fall) ahead
+
+    One pull
+      log: 4.0 m ahead
+      runner: 4.0 m ahead
+      second runner: 12.2 m ahead
+      horse: 24.5 m ahead
+      The log makes its haul in one pull.
+      The overrun takes the log 0.0 m past its mark.
+
+    Length of each rope, without knots or turns
+      choker: 1.5 m
+      main fall: 39.5 m
+      hauling fall: 21.0 m
+
+    P is the horse's pull.
+    This sheet assumes parallel ropes and no friction. It gives no safe working load.
+
+    """
+
+  expect_result(rig, CommandResult { stdout: sheet })
+}
+
+test "an overrun may come first, and needs no blocks" with scenarios {
+  rig = """
+    overrun 2
+    rope chain: log > horse
+    at horse: 3.5
+    haul 25
+    """
+
+  sheet = """
+    Pulley rigging
+    Advantage 1 : 1
+    For each meter the log moves, the horse walks 1 m the same way.
+
+    Tension in each rope
+      chain: 1 P
+
+    One pull
+      log: 27.0 m ahead
+      horse: 27.0 m ahead
+      The log makes its haul in one pull.
+      The overrun takes the log 2.0 m past its mark.
+
+    Length of each rope, without knots or turns
+      chain: 3.5 m
+
+    P is the horse's pull.
+    This sheet assumes parallel ropes and no friction. It gives no safe working load.
+
+    """
+
+  expect_result(rig, CommandResult { stdout: sheet })
+}
+
+test "a pull that falls short has no overrun" with scenarios {
+  rig = """
+    title Luff tackle on a stuck log
+    anchor big oak
+    block runner
+    rope choker: log > runner
+    rope fall: runner > big oak > runner > horse
+    at runner: 2
+    at big oak: 20
+    at horse: 6
+    haul 21
+    overrun 1.5
+    """
+
+  sheet = """
+    Luff tackle on a stuck log
+    Advantage 3 : 1
+    For each meter the log moves, the horse walks 3 m the same way.
+
+    Tension in each rope
+      choker: 3 P
+      fall: 1 P
+
+    Load on each anchor
+      big oak: 2 P
+
+    Balance at each moving block
+      runner: 3 P (choker) behind = 3 × 1 P (fall) ahead
+
+    One pull
+      log: 18.0 m ahead
+      runner: 18.0 m ahead
+      horse: 54.0 m ahead
+      The pull ends when runner meets big oak.
+      The log is still 3.0 m short.
+
+    Length of each rope, without knots or turns
+      choker: 2.0 m
+      fall: 40.0 m
+
+    P is the horse's pull.
+    This sheet assumes parallel ropes and no friction. It gives no safe working load.
+
+    """
+
+  expect_result(rig, CommandResult { stdout: sheet })
+}
+
+test "an overrun can't take a block through its anchor" with scenarios {
+  rig = """
+    title Luff tackle on a stuck log
+    anchor big oak
+    block runner
+    rope choker: log > runner
+    rope fall: runner > big oak > runner > horse
+    at runner: 2
+    at big oak: 20
+    at horse: 6
+    haul 17.8
+    overrun 1.5
+    """
+
+  sheet = """
+    Luff tackle on a stuck log
+    Advantage 3 : 1
+    For each meter the log moves, the horse walks 3 m the same way.
+
+    Tension in each rope
+      choker: 3 P
+      fall: 1 P
+
+    Load on each anchor
+      big oak: 2 P
+
+    Balance at each moving block
+      runner: 3 P (choker) behind = 3 × 1 P (fall) ahead
+
+    One pull
+      log: 18.0 m ahead
+      runner: 18.0 m ahead
+      horse: 54.0 m ahead
+      The log makes its haul in one pull.
+      The overrun takes the log 0.2 m past its mark.
+      The pull ends when runner meets big oak.
+
+    Length of each rope, without knots or turns
+      choker: 2.0 m
+      fall: 40.0 m
+
+    P is the horse's pull.
+    This sheet assumes parallel ropes and no friction. It gives no safe working load.
+
+    """
+
+  expect_result(rig, CommandResult { stdout: sheet })
+}
+
 test "a strand that starts the wrong way round is refused" with scenarios {
   rig = """
     title Luff tackle on a stuck log

@@ -437,9 +437,10 @@ const every_kind_of_line = """
   """
 
 const distance_lines = "\nat o: 20\nat s: -3.5\nat a: 1\nat b: 9.5\nat horse: 4\nhaul 8"
+const overrun_lines = distance_lines.replace("haul 8", "haul 3\noverrun 1.5")
 
 test "a damaged rig file is refused or drawn, and never crashes" (position: u16, new_byte: u8?) {
-  var text = concat([every_kind_of_line, each("", distance_lines)])
+  var text = concat([every_kind_of_line, each("", distance_lines, overrun_lines)])
   expect sheet_for(text) is not none
   index = Int(position) % text.size
   if new_byte is some(byte) { text[index] = byte } else { text.truncate(index) }
