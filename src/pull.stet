@@ -80,7 +80,10 @@ fn Limit.is_before(self, other: Limit) -> Bool {
 // Where the horse would stop if nothing met: at the haul, or its overrun beyond that. Returns none
 // if there's no haul.
 fn goal_of(distances: Distances, steps: [Integer]) -> Limit? {
+  proved require move_of(values(steps), log) > 0
   require not steps[horse].is_zero()
+  claim is_goal(result, distances, values(steps))
+  claim if result is some(goal) { goal.is_ahead() }
 
   haul = try distances.haul
   overrun = distances.overrun
@@ -164,11 +167,13 @@ pub fn Pull.of(balanced: Balanced) -> Pull? {
   limit = first_limit(goal, distances.starts, pairs, steps) else return :endless
   travel = limit.travel(steps)
   proof first_limit_is_possible(answer, distances, pairs, values(steps), limit, travel)
+  proof limit_beside_goal(distances, values(steps), goal, limit, travel)
   if goal is some(end) and not limit.is_before(end) {
     return if distances.overrun is none { :hauled(travel) } else { :overran(travel, []) }
   }
 
   meetings = travel.meetings(distances.starts, pairs)
+  proof meetings_are_true(answer, distances, pairs, values(steps), limit, travel, meetings)
   if distances.haul is some(haul) and travel.makes(haul) { return :overran(travel, meetings) }
   :stopped(travel, meetings)
 }

@@ -39,6 +39,14 @@ spec fn Limit.is_within_all(self, starts: [Distance], pairs: [Pair], steps: [Int
   @is_ahead() and every pair in pairs { @is_within(gap_of(pair, starts), closing_of(pair, steps)) }
 }
 
+spec fn is_goal(goal: Limit?, distances: Distances, steps: [Int]) -> Bool {
+  end = goal else return distances.haul is none
+  haul = distances.haul else return false
+  (step, stride) = (move_of(steps, log), max(move_of(steps, horse), -move_of(steps, horse)))
+  overrun = distances.overrun else return end.equals(haul, step)
+  stride > 0 and end.equals(stride * haul + step * overrun, step * stride)
+}
+
 // It's the goal or one of these pairs' meetings, and none of them comes sooner.
 spec fn is_first_limit(
   first: Limit?,
@@ -86,24 +94,32 @@ proof fn stays_apart(
   prove used * stage.done <= room * stage.done <= room * stage.whole
 }
 
+proof fn stretch_scales(travel: Travel, limit: Limit, steps: [Int], places: [Int], route: [Size]) {
+  require travel.is_at(limit, steps)
+  claim stretch(places, route, values(travel.moves))
+    == stretch(places, route, steps) * limit.distance.value()
+
+  if route.size >= 2 {
+    stretch_scales(travel, limit, steps, places, route[..route.size - 1])
+  }
+}
+
 // While no strand turns round, a rope's length changes by just what the moves stretch it.
 proof fn length_follows_stretch(
   travel: Travel,
-  limit: Limit,
-  steps: [Int],
   places: [Int],
   route: [Size],
   starts: [Distance],
   stage: Stage,
 ) {
-  require travel.is_at(limit, steps), starts_taut(places, route, starts, route.size)
+  require starts_taut(places, route, starts, route.size)
   require every at in 1..route.size { keeps_way(travel, starts, stage, route[at - 1], route[at]) }
   claim travel.length_at(route, starts, stage)
     == length_at_start(route, starts) * travel.parts.value() * stage.whole
-      + stretch(places, route, steps) * limit.distance.value() * stage.done
+      + stretch(places, route, values(travel.moves)) * stage.done
 
   if route.size >= 2 {
-    length_follows_stretch(travel, limit, steps, places, route[..route.size - 1], starts, stage)
+    length_follows_stretch(travel, places, route[..route.size - 1], starts, stage)
   }
 }
 
@@ -165,20 +181,38 @@ proof fn stage_is_possible(
     travel.length_at(rope.route, starts, stage)
       == length_at_start(rope.route, starts) * travel.parts.value() * stage.whole
   } by {
-    prove every at in 1..rope.route.size {
-      keeps_way(travel, starts, stage, rope.route[at - 1], rope.route[at])
-    } by {
-      (from, to) = (rope.route[at - 1], rope.route[at])
-      pair = if start_of(starts, to) > start_of(starts, from) {
-        Pair { back: from, front: to }
-      } else {
-        Pair { back: to, front: from }
-      }
+    strands_keep_way(answer, rope, travel, starts, stage)
+    length_follows_stretch(travel, answer.places, rope.route, starts, stage)
+    stretch_scales(travel, limit, steps, answer.places, rope.route)
+  }
+}
 
-      prove pair.is_strand(rope.route, at)
+proof fn strands_keep_way(
+  answer: Answer,
+  rope: Rope,
+  travel: Travel,
+  starts: [Distance],
+  stage: Stage,
+) {
+  require answer.rig.ropes.has(rope),
+    starts_taut(answer.places, rope.route, starts, rope.route.size)
+  require every pair: Pair {
+    if pair.is_joined(answer.rig.ropes, starts) {
+      travel.place_at(starts, stage, pair.back) <= travel.place_at(starts, stage, pair.front)
+    }
+  }
+
+  claim every at in 1..rope.route.size {
+    keeps_way(travel, starts, stage, rope.route[at - 1], rope.route[at])
+  } by {
+    (from, to) = (rope.route[at - 1], rope.route[at])
+    pair = if start_of(starts, to) > start_of(starts, from) {
+      Pair { back: from, front: to }
+    } else {
+      Pair { back: to, front: from }
     }
 
-    length_follows_stretch(travel, limit, steps, answer.places, rope.route, starts, stage)
+    prove pair.is_strand(rope.route, at)
   }
 }
 
@@ -186,4 +220,48 @@ spec fn are_meetings(meetings: [Pair], travel: Travel, starts: [Distance], pairs
   every pair: Pair {
     meetings.has(pair) == (pairs.has(pair) and travel.ends_together(starts, pair))
   }
+}
+
+// A limit that isn't the goal is some pair's meeting.
+proof fn meetings_are_true(
+  answer: Answer,
+  distances: Distances,
+  pairs: [Pair],
+  steps: [Int],
+  limit: Limit,
+  travel: Travel,
+  meetings: [Pair],
+) {
+  require is_ready(answer, distances, pairs, steps)
+  require any pair in pairs {
+    limit.equals(gap_of(pair, distances.starts), closing_of(pair, steps))
+  }
+
+  require travel.is_at(limit, steps), are_meetings(meetings, travel, distances.starts, pairs)
+  claim travel.is_stopped_by(meetings, answer.rig.ropes, distances.starts)
+}
+
+// What's left of the haul, or else of the overrun, is in proportion to what's left before the goal.
+proof fn limit_beside_goal(
+  distances: Distances,
+  steps: [Int],
+  goal: Limit?,
+  limit: Limit,
+  travel: Travel,
+) {
+  require is_goal(goal, distances, steps), limit.is_ahead(), travel.is_at(limit, steps)
+  require move_of(steps, log) > 0
+  claim if goal is some(end) and distances.haul is some(haul) {
+    room = end.distance.value() * limit.steps.value() - limit.distance.value() * end.steps.value()
+    past = travel.move_of(log) - haul * travel.parts.value()
+    if distances.overrun is some(overrun) {
+      travel.overrun_left(haul, overrun) == limit.distance.value() * room and (room > 0 or past > 0)
+    } else {
+      past == -room
+    }
+  }
+
+  walk = max(travel.move_of(horse), -travel.move_of(horse))
+  prove travel.move_of(log) == move_of(steps, log) * limit.distance.value()
+  prove walk == max(move_of(steps, horse), -move_of(steps, horse)) * limit.distance.value()
 }
