@@ -122,11 +122,16 @@ pub spec fn nothing_closes(answer: Answer, starts: [Distance]) -> Bool {
   }
 }
 
+// It's possible, and the ropes allow no other moves but its multiples.
+pub spec fn Travel.is_true(self, answer: Answer, starts: [Distance]) -> Bool {
+  @is_possible(answer.rig, starts) and are_only_moves(answer, values(@moves))
+}
+
 pub spec fn Pull.is_true(self, answer: Answer, distances: Distances) -> Bool {
   starts = distances.starts
   match self {
     :hauled(travel) => {
-      travel.is_possible(answer.rig, starts)
+      travel.is_true(answer, starts)
         and distances.overrun is none
         and distances.haul is some(haul)
         and travel.move_of(log) == haul * travel.parts.value()
@@ -135,7 +140,7 @@ pub spec fn Pull.is_true(self, answer: Answer, distances: Distances) -> Bool {
       haul = distances.haul else return false
       overrun = distances.overrun else return false
       left = travel.overrun_left(haul, overrun)
-      travel.is_possible(answer.rig, starts)
+      travel.is_true(answer, starts)
         and travel.move_of(log) >= haul * travel.parts.value()
         and left >= 0
         and if left == 0 {
@@ -145,10 +150,49 @@ pub spec fn Pull.is_true(self, answer: Answer, distances: Distances) -> Bool {
         }
     }
     :stopped(travel, meetings) => {
-      travel.is_possible(answer.rig, starts)
+      travel.is_true(answer, starts)
         and (if distances.haul is some(haul) { travel.move_of(log) < haul * travel.parts.value() })
         and travel.is_stopped_by(meetings, answer.rig.ropes, starts)
     }
     :endless => distances.haul is none and nothing_closes(answer, starts)
+  }
+}
+
+// Each body goes the same way as in `other`, and at least as far.
+pub spec fn Travel.goes_as_far_as(self, other: Travel) -> Bool {
+  every body in 0..other.moves.size {
+    (mine, theirs) = (@move_of(body) * other.parts.value(), other.move_of(body) * @parts.value())
+    if theirs > 0 { mine >= theirs } else if theirs < 0 { mine <= theirs } else { mine == 0 }
+  }
+}
+
+// With an overrun, a pull that made its haul still does, and nothing goes less far. One that fell
+// short ends where it did, with the same meetings.
+pub proof fn overrun_does_no_harm(answer: Answer, distances: Distances, plain: Pull, longer: Pull) {
+  require distances.haul is not none, distances.overrun is not none
+  require plain.is_true(answer, Distances { ..distances, overrun: none })
+  require longer.is_true(answer, distances)
+  claim match plain {
+    :hauled(before) => longer is :overran(after, _) and after.goes_as_far_as(before)
+    :stopped(before, met) => {
+      longer is :stopped(after, meetings)
+        and after.goes_as_far_as(before)
+        and before.goes_as_far_as(after)
+        and every pair: Pair { meetings.has(pair) == met.has(pair) }
+    }
+    :overran(_, _) | :endless => false
+  }
+
+  starts = distances.starts
+  if plain is :hauled(before) | :stopped(before, _)
+      and longer is :overran(after, _) | :stopped(after, _) {
+    compare_travels(answer, starts, before, after, distances.haul else 0)
+    compare_travels(answer, starts, after, before, distances.haul else 0)
+    if plain is :stopped(_, met) { none_passes_meeting(answer, starts, before, met[0], after) }
+    if longer is :stopped(_, meetings) {
+      none_passes_meeting(answer, starts, after, meetings[0], before)
+    }
+
+    prove lead(after, before) >= 0
   }
 }

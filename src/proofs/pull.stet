@@ -128,6 +128,17 @@ spec fn keeps_way(travel: Travel, starts: [Distance], stage: Stage, from: Size, 
   if start_of(starts, to) > start_of(starts, from) { span >= 0 } else { span <= 0 }
 }
 
+proof fn multiple_is_only_moves(answer: Answer, steps: [Int], limit: Limit, travel: Travel) {
+  require are_only_moves(answer, steps), limit.is_ahead(), travel.is_at(limit, steps)
+  claim are_only_moves(answer, values(travel.moves))
+
+  prove every rope in answer.rig.ropes {
+    stretch(answer.places, rope.route, values(travel.moves)) == 0
+  } by {
+    stretch_scales(travel, limit, steps, answer.places, rope.route)
+  }
+}
+
 proof fn first_limit_is_possible(
   answer: Answer,
   distances: Distances,
@@ -139,8 +150,9 @@ proof fn first_limit_is_possible(
   require is_ready(answer, distances, pairs, steps),
     limit.is_within_all(distances.starts, pairs, steps)
   require travel.is_at(limit, steps)
-  claim travel.is_possible(answer.rig, distances.starts)
+  claim travel.is_true(answer, distances.starts)
 
+  multiple_is_only_moves(answer, steps, limit, travel)
   prove every stage: Stage {
     if stage.is_within_pull() {
       travel.is_possible_at(answer.rig.ropes, distances.starts, stage)
@@ -264,4 +276,68 @@ proof fn limit_beside_goal(
   walk = max(travel.move_of(horse), -travel.move_of(horse))
   prove travel.move_of(log) == move_of(steps, log) * limit.distance.value()
   prove walk == max(move_of(steps, horse), -move_of(steps, horse)) * limit.distance.value()
+}
+
+// How much further the log goes in `a` than in `b`, in some unit.
+spec fn lead(a: Travel, b: Travel) -> Int {
+  a.move_of(log) * b.parts.value() - b.move_of(log) * a.parts.value()
+}
+
+spec fn are_in_step(a: Travel, b: Travel) -> Bool {
+  a.moves.size == b.moves.size and every body: Size {
+    a.move_of(body) * b.move_of(log) == b.move_of(body) * a.move_of(log)
+  }
+}
+
+proof fn true_travels_are_in_step(answer: Answer, a: Travel, b: Travel) {
+  require are_only_moves(answer, values(a.moves)), are_only_moves(answer, values(b.moves))
+  claim are_in_step(a, b)
+
+  movement = Movement { moves: values(a.moves) }
+  prove answer.allows(movement.moves)
+}
+
+// The log's travel decides which of two travels takes each body further, and which pairs meet.
+proof fn compare_travels(answer: Answer, starts: [Distance], a: Travel, b: Travel, haul: Int) {
+  require a.is_true(answer, starts), b.is_true(answer, starts)
+  claim if a.move_of(log) >= haul * a.parts.value() {
+    (if b.move_of(log) <= haul * b.parts.value() { lead(a, b) >= 0 })
+      and if b.move_of(log) < haul * b.parts.value() { lead(a, b) > 0 }
+  }
+
+  claim if lead(a, b) >= 0 { a.goes_as_far_as(b) }
+  claim if lead(a, b) == 0 {
+    every pair: Pair {
+      a.ends_together(starts, pair) == b.ends_together(starts, pair)
+    }
+  }
+
+  true_travels_are_in_step(answer, a, b)
+  prove if lead(a, b) == 0 {
+    every body: Size {
+      a.move_of(body) * b.parts.value() == b.move_of(body) * a.parts.value()
+    }
+  }
+}
+
+proof fn none_passes_meeting(
+  answer: Answer,
+  starts: [Distance],
+  stopped: Travel,
+  pair: Pair,
+  other: Travel,
+) {
+  require stopped.is_true(answer, starts), other.is_true(answer, starts)
+  require pair.is_joined(answer.rig.ropes, starts), stopped.ends_together(starts, pair)
+  claim lead(stopped, other) >= 0
+
+  true_travels_are_in_step(answer, stopped, other)
+  end = Stage { done: 1, whole: 1 }
+  prove other.is_possible_at(answer.rig.ropes, starts, end)
+  gap = gap_of(pair, starts)
+  (closed, closing) =
+    (closing_of(pair, values(stopped.moves)), closing_of(pair, values(other.moves)))
+  prove gap > 0 and closed == gap * stopped.parts.value() and closing <= gap * other.parts.value()
+  prove closed * other.move_of(log) == closing * stopped.move_of(log)
+  prove gap * lead(stopped, other) >= 0
 }
