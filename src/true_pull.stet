@@ -192,7 +192,5 @@ pub proof fn overrun_does_no_harm(answer: Answer, distances: Distances, plain: P
     if longer is :stopped(_, meetings) {
       none_passes_meeting(answer, starts, after, meetings[0], before)
     }
-
-    prove lead(after, before) >= 0
   }
 }

@@ -292,9 +292,6 @@ spec fn are_in_step(a: Travel, b: Travel) -> Bool {
 proof fn true_travels_are_in_step(answer: Answer, a: Travel, b: Travel) {
   require are_only_moves(answer, values(a.moves)), are_only_moves(answer, values(b.moves))
   claim are_in_step(a, b)
-
-  movement = Movement { moves: values(a.moves) }
-  prove answer.allows(movement.moves)
 }
 
 // The log's travel decides which of two travels takes each body further, and which pairs meet.
@@ -338,6 +335,5 @@ proof fn none_passes_meeting(
   (closed, closing) =
     (closing_of(pair, values(stopped.moves)), closing_of(pair, values(other.moves)))
   prove gap > 0 and closed == gap * stopped.parts.value() and closing <= gap * other.parts.value()
-  prove closed * other.move_of(log) == closing * stopped.move_of(log)
   prove gap * lead(stopped, other) >= 0
 }
