@@ -41,6 +41,7 @@ file can't be read or written.
 | `rope NAME: A > B > C` | A route, from the tied end to the pull. |
 | `at NAME: 12.5` | Where an anchor, a block or the horse starts, in meters ahead of the log. |
 | `haul 8` | How many meters the log has to go. It may be left out. |
+| `overrun 1.5` | How many meters the horse walks on once the log has made its haul. It may be left out. |
 | `# WORDS` | A comment, on a line of its own. |
 
 A rope is tied at the first and last stops of its route, and turns back round a wheel at each stop
@@ -54,8 +55,8 @@ walks.
 ## Distances
 
 The log starts at 0, and a negative distance is behind it. A number lies from -1000 to 1000 and has
-at most one decimal, and a haul is above 0. A file with an `at` or a `haul` needs an `at` for every
-anchor, every block and the horse.
+at most one decimal, and a haul or an overrun is above 0. A file with an `at` or a `haul` needs an
+`at` for every anchor, every block and the horse. One with an `overrun` needs a `haul`.
 
 A rope that goes straight from tree to tree needs the second one marked `behind`. That only means
 that its strands lead ahead, so its distance may be positive. In examples/tree-to-tree.rig, the
@@ -87,14 +88,45 @@ Its sheet gains two sections:
       choker: 1.5 m
       fall: 34.0 m
 
-The pull ends when the log has made its haul, or sooner if the two ends of a strand meet. Things
-that no strand joins pass each other, as the runner passes the maple. Travel is rounded down, and
-the shortfall up. The picture labels each start, and goes from left to right by distance, but isn't
-to scale.
+The pull ends when the log has made its haul and the horse has walked any overrun, or sooner if the
+two ends of a strand meet. Things that no strand joins pass each other, as the runner passes the
+maple. Travel is rounded down, and the shortfall up. The picture labels each start, and goes from
+left to right by distance, but isn't to scale.
 
 Distances never change the balance. A rig that balances is still refused if a strand's ends start at
 the same spot or the wrong way round for the way that it pulls, or else if a block is free to slide,
 so that the ropes don't set its travel.
+
+## The horse's last steps
+
+A horse doesn't stop at the word. An `overrun` says how far it walks on, the way that it was going,
+once the log has made its haul, and the log and the blocks go on with it. examples/overrun.rig is a
+3 : 1 that ends with these lines:
+
+    haul 10
+    overrun 1.5
+
+The figures for its pull include the overrun, and are rounded down:
+
+    One pull
+      log: 10.5 m ahead
+      runner: 10.5 m ahead
+      horse: 31.5 m ahead
+      The log makes its haul in one pull.
+      The overrun takes the log 0.5 m past its mark.
+
+If the two ends of a strand meet before the horse has walked all of its overrun, the pull ends there,
+and the sheet says so. With `haul 17.8`, the same rig gets:
+
+    One pull
+      log: 18.0 m ahead
+      runner: 18.0 m ahead
+      horse: 54.0 m ahead
+      The log makes its haul in one pull.
+      The overrun takes the log 0.2 m past its mark.
+      The pull ends when runner meets big oak.
+
+If the log falls short of its haul, the overrun changes nothing.
 
 ## What's proved, checked and tested
 
@@ -114,12 +146,17 @@ ropes run the same ways and their tensions are in proportion.
   meter that the log moves.
 - In the pull that's worked out from distances, the log goes ahead and no anchor shifts. All the way
   through it, every rope keeps its length and no strand's ends pass each other.
-- That pull either takes the log exactly its haul, or falls short of any haul and ends just where a
-  strand's ends meet. The pairs that it then names are all those that meet, and no others, each with
-  the one that started further back first. Nothing ends it only if there's no haul, and no strand
-  gets shorter as the log goes ahead.
-- Travel is rounded down to a tenth of a meter, the shortfall is rounded up, and a rope's length is
-  the sum of its strands.
+- That pull either makes its haul, or falls short of any haul and ends just where a strand's ends
+  meet. The pairs that it then names are all those that meet, and no others, each with the one that
+  started further back first. Nothing ends it only if there's no haul, and no strand gets shorter as
+  the log goes ahead.
+- With no overrun, a pull that makes its haul takes the log exactly that far. With one, the horse
+  then walks exactly its overrun and no pair is named, or it walks less, and the pull ends just where
+  a strand's ends meet and names them in the same way.
+- Adding an overrun to a solved rig's distances takes nothing less far, or another way. A pull that
+  made its haul still does, and one that fell short ends where it did, with the same pairs.
+- Travel, and the log's way past its mark, are rounded down to a tenth of a meter. The shortfall is
+  rounded up, and a rope's length is the sum of its strands.
 - A solved rig's distances are refused only if a strand starts wrongly, or something can move while
   the log stands still. Such a rig never gets a pull.
 - Every sheet that's printed or saved, as SVG or as text, has the notice about parallel ropes,
@@ -143,6 +180,8 @@ Stet's libraries do what they claim. Those about distances cover the runs that d
   order, and that a refusal of distances names the first faulty strand or sliding block. On
   generated rigs, a slow model moves the bodies and measures each strand.
 - That distances leave the rest of the text summary as it was.
+- That an overrun leaves the balance, the ropes' lengths and the picture as they were, that a pull
+  which falls short gets the very same sheet, and that no figure as it's written gets smaller.
 - That a rig which isn't refused is always drawn, without a crash, and that the sheet shows the
   right numbers. Tests read the SVG of generated rigs back, and check:
   - each rope's path, the numbers on its labels and each anchor's load

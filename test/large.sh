@@ -24,6 +24,11 @@ expect_count long.svg '>horse: 100000000.0 m ahead<' 1
 expect_count long.svg '>The pull ends when log meets oak.<' 1
 expect_count long.svg '>fall: 99999000.1 m<' 1
 
+printf 'haul 999.9\noverrun 1000\n' >> long.rig
+timeout 20 "$PROGRAM" long.rig -o long.svg
+expect_count long.svg '>horse: 99991000.0 m ahead<' 1
+expect_count long.svg '>The overrun takes the log 0.0 m past its mark.<' 1
+
 # A thousand blocks, each doubling the pull, so that the advantage is 2 to the power of 1,000.
 awk 'BEGIN {
   print "anchor oak\nrope choker: log > b1"
@@ -45,6 +50,10 @@ expect_count paced.svg '>b1000: 900.0 m ahead<' 1
 expect_count paced.svg '>horse: 1800.0 m ahead<' 1
 expect_count paced.svg '>The pull ends when b1000 meets oak.<' 1
 expect_count paced.svg '>The log is still 8.0 m short.<' 1
+
+echo 'overrun 1000' >> paced.rig
+timeout 20 "$PROGRAM" paced.rig -o overrun.svg
+cmp paced.svg overrun.svg
 
 # The deep rig, with three more blocks between two of its runners, two of which can't balance.
 sed 's/> b500 > b501$/> b500 > tie/' deep.rig > faulty.rig

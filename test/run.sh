@@ -39,6 +39,8 @@ expect_sheet tackle-on-tackle '6 : 1' '4 P'
 expect_sheet tree-to-tree '2 : 1' '3 P'
 expect_text sheet.svg '>at 8.0 m<'
 expect_text sheet.svg '>The log is still 2.5 m short.<'
+expect_sheet overrun '3 : 1' '2 P'
+expect_text sheet.svg '>The overrun takes the log 0.5 m past its mark.<'
 
 expect_exit 0 "$PROGRAM" "$examples/luff-tackle.rig" --text
 expect_text out 'big oak: 2 P'
