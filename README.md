@@ -115,8 +115,8 @@ The figures for its pull include the overrun, and are rounded down:
       The log makes its haul in one pull.
       The overrun takes the log 0.5 m past its mark.
 
-If the two ends of a strand meet before the horse has walked all of its overrun, the pull ends there,
-and the sheet says so. With `haul 17.8`, the same rig gets:
+If the two ends of a strand meet before the horse has walked all of its overrun, the pull ends
+there, and the sheet says so. With `haul 17.8`, the same rig gets:
 
     One pull
       log: 18.0 m ahead
@@ -151,8 +151,8 @@ ropes run the same ways and their tensions are in proportion.
   started further back first. Nothing ends it only if there's no haul, and no strand gets shorter as
   the log goes ahead.
 - With no overrun, a pull that makes its haul takes the log exactly that far. With one, the horse
-  then walks exactly its overrun and no pair is named, or it walks less, and the pull ends just where
-  a strand's ends meet and names them in the same way.
+  then walks exactly its overrun and no pair is named, or it walks less, and the pull ends just
+  where a strand's ends meet and names them in the same way.
 - Adding an overrun to a solved rig's distances takes nothing less far, or another way. A pull that
   made its haul still does, and one that fell short ends where it did, with the same pairs.
 - Travel, and the log's way past its mark, are rounded down to a tenth of a meter. The shortfall is
