@@ -137,36 +137,45 @@ ropes run the same ways and their tensions are in proportion.
 
 **Proved,** for every file:
 - Reading it can't crash the program.
-- A rig that has just one balance is solved, and that balance is the answer. Solving it can't crash
-  the program either. A rig that has none, or several, is never solved, so it gets no sheet.
-- Each tension, each anchor's load and the advantage is worked out as an exact fraction of the pull,
-  and a load counts every strand on its anchor.
+- A rig that has just one balance is solved without a crash, and that balance is the answer. A rig
+  that has none, or several, is never solved, so it gets no sheet.
+- Each tension, each anchor's load and the advantage is worked out as an exact fraction of the
+  horse's pull, and a load counts every strand on its anchor.
 - A rig that's solved isn't locked: the log can move, with no anchor shifting and every rope keeping
   its length. However the rig then moves, the horse walks the distance that's worked out for each
   meter that the log moves.
-- In the pull that's worked out from distances, the log goes ahead and no anchor shifts. All the way
-  through it, every rope keeps its length and no strand's ends pass each other.
-- That pull either makes its haul, or falls short of any haul and ends just where a strand's ends
-  meet. The pairs that it then names are all those that meet, and no others, each with the one that
-  started further back first. Nothing ends it only if there's no haul, and no strand gets shorter as
-  the log goes ahead.
-- With no overrun, a pull that makes its haul takes the log exactly that far. With one, the horse
-  then walks exactly its overrun and no pair is named, or it walks less, and the pull ends just
-  where a strand's ends meet and names them in the same way.
-- Adding an overrun to a solved rig's distances takes nothing less far, or another way. A pull that
-  made its haul still does, and one that fell short ends where it did, with the same pairs.
-- Travel, and the log's way past its mark, are rounded down to a tenth of a meter. The shortfall is
-  rounded up, and a rope's length is the sum of its strands.
-- A solved rig's distances are refused only if a strand starts wrongly, or something can move while
-  the log stands still. Such a rig never gets a pull.
 - Every sheet that's printed or saved, as SVG or as text, has the notice about parallel ropes,
   friction and safe working load.
 
-The proofs start from the rig as it was read, and apart from the notice they stop at the numbers,
-before those are written on a sheet. They suppose that memory and the stack don't run out, and that
-Stet's libraries do what they claim. Those about distances cover the runs that don't crash.
+**Proved,** for a solved rig with distances:
+- It's refused if a strand's ends start at the same spot or the wrong way round, or if a block can
+  slide while the log stands still. It's refused for nothing else.
+- All through the pull, the log goes ahead, no anchor shifts, every rope keeps its length and no
+  strand's ends pass each other.
+- With no overrun, a pull that makes its haul takes the log exactly that far.
+- With an overrun, the horse walks exactly that much further once the haul is made, unless a
+  strand's ends meet first.
+- A pull that falls short of its haul or its overrun ends just where a strand's ends meet. So does
+  one with no haul, unless no strand ever gets shorter, and then nothing ends it.
+- When a meeting cuts a pull short, every pair that meets is named, and no other. The one that
+  started further back comes first. If the haul and any overrun are completed, no pair is named,
+  even one that meets just then.
+- Adding an overrun never shortens or reverses anything's travel. A pull that made its haul still
+  does, and one that fell short ends where it did, with the same meetings.
+- Travel, and how far the log goes past its mark, are rounded down to a tenth of a meter. The
+  shortfall is rounded up, and a rope's length is the sum of its strands.
 
-**Checked on every run** as well: that the answer is a balance. That check is proved to pass.
+**Where the proofs stop:**
+- They start from the rig as it was read. Apart from the notice, they end at the numbers, before
+  those are written on a sheet.
+- They rule out a crash only while reading a file and solving a rig that has one balance. The rest
+  hold for every run that doesn't crash.
+- Only the two ends of a strand count as meeting. Nothing checks that the horse, the log or a block
+  keeps clear of anything else.
+- They suppose that memory and the stack don't run out, and that Stet's libraries do what they
+  claim.
+
+Each answer is also **checked on every run** to be a balance, and that check is proved to pass.
 
 **Only tested:**
 - That the rig which is read is the one that the file describes, and that fractions are printed in
