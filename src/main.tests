@@ -3,6 +3,11 @@ import server/scenarios { CommandResult, read_file, run_command, write_file }
 
 const two_to_one = "title Two to one\nanchor oak\nrope main: oak > log > horse\n"
 
+const would_overwrite = CommandResult {
+  exit_code: 2,
+  stderr: "pulley: --out would overwrite a rig\n",
+}
+
 fn with_tool(scene: fn()) {
   scenarios.run(main, autostart: false, files: [("in.rig", two_to_one)], scene)
 }
@@ -34,8 +39,47 @@ test "--out can't overwrite the rig, however it's read and whatever it's called"
     source = each("in.rig", "./in.rig", "-", "")
     out = each("in.rig", "./in.rig", "/here/in.rig")
     expect run_command("{source} -o {out} {each("", "--text")}", input: two_to_one)
-      == CommandResult { exit_code: 2, stderr: "pulley: --out would overwrite the rig\n" }
+      == would_overwrite
     expect read_file("in.rig") == two_to_one
+  })
+}
+
+test "--out can't overwrite another rig" with scenarios {
+  luff = """
+    title Luff tackle on a stuck log
+    anchor big oak
+    block runner
+    rope choker: log > runner
+    rope fall: runner > big oak > runner > horse
+
+    """
+
+  burton = """
+    title Spanish burton
+    anchor big oak
+    block lower block
+    block flying block
+    rope choker: log > lower block
+    rope runner: lower block > big oak > flying block
+    rope fall: big oak > lower block > flying block > horse
+
+    """
+
+  with_tool(() => {
+    write_file("luff.rig", luff)
+    write_file("burton.rig", burton)
+    expect run_command("luff.rig -o burton.rig") == would_overwrite
+    expect read_file("burton.rig") == burton
+    expect run_command("burton.rig --text").stdout.starts_with("Spanish burton\nAdvantage 4 : 1\n")
+  })
+}
+
+test "--out can't overwrite a rig that doesn't balance with its mended copy" with scenarios {
+  mine = "anchor big oak\nblock runner\nrope fall: runner > big oak > runner > horse\n"
+  with_tool(() => {
+    write_file("mine.rig", mine)
+    expect run_command("-o mine.rig", input: "{mine}rope choker: log > runner\n") == would_overwrite
+    expect read_file("mine.rig") == mine
   })
 }
 
