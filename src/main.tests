@@ -1,5 +1,10 @@
 // These tests run the real main on a simulated machine.
-import server/scenarios { CommandResult, read_file, run_command, write_file }
+import file_details
+import random
+import server/scenarios {
+  CommandResult, main_host, read_file, read_file_bytes, run_command, write_file,
+}
+import ./samples { random_routes, rig_text }
 
 const two_to_one = "title Two to one\nanchor oak\nrope main: oak > log > horse\n"
 
@@ -88,6 +93,68 @@ test "--out replaces any other file, even one of the rig's size" with scenarios 
     write_file("out.svg", each("", "old", two_to_one.upper_ascii()))
     expect run_command("{each("in.rig", "")} -o out.svg", input: two_to_one) == CommandResult {}
     expect read_file("out.svg") == run_command("in.rig").stdout
+  })
+}
+
+type Preamble = nothing | byte_order_mark | blank_lines | comments | long_comment | long_title
+data Damage { position: u16, new_byte: u8 }
+
+// Makes up a rig, which may not balance. Damage usually puts a mistake in it.
+fn made_up_file(seed: u64, preamble: Preamble, damage: Damage?) -> List<u8> {
+  var rng = random.new(seed)
+  length = rng.below(10_000)
+  above = match preamble {
+    :nothing => ""
+    :byte_order_mark => "\u{feff}"
+    :blank_lines => "\u{a0}\r\n".repeat(length)
+    :comments => "# Chêne\n".repeat(length)
+    :long_comment => "#{"\u{0}木".repeat(length)}\n"
+    :long_title => "TITLE a{"木".repeat(length)}\n"
+  }
+
+  block_count = rng.below(4)
+  var bytes = concat([above, rig_text(random_routes(edit rng, block_count))])
+  if damage is some(Damage { position, new_byte }) {
+    bytes[bytes.size - 1 - position % bytes.size] = new_byte
+  }
+
+  bytes
+}
+
+fn is_rig(bytes: [u8]) -> Bool {
+  _ = rig_file.parse(bytes) catch _ { return false }
+  true
+}
+
+type Reach = by_name | by_symbolic_link | by_hard_link
+
+test "--out keeps a file just if it reads as a rig, however it's reached" (
+  seed: u64,
+  preamble: Preamble,
+  damage: Damage?,
+  reach: Reach,
+  is_text: Bool,
+) with scenarios {
+  contents = made_up_file(seed, preamble, damage)
+  with_tool(() => {
+    write_file("old", contents)
+    main_host().run_function(() => match reach {
+      :by_name => {}
+      :by_symbolic_link => file_details.make_symlink("old", "link")
+      :by_hard_link => file_details.make_hard_link("old", "link")
+    })
+
+    out = if reach == :by_name { "old" } else { "link" }
+    command = if is_text { "in.rig --text" } else { "in.rig" }
+    saved = run_command("{command} -o {out}")
+    if is_rig(contents) {
+      expect saved == would_overwrite
+      expect read_file_bytes("old") == contents
+    } else {
+      expect saved == CommandResult {}
+      expect read_file(if reach == :by_hard_link { "link" } else { "old" })
+        == run_command(command).stdout
+    }
   })
 }
 
