@@ -7,6 +7,9 @@
   where a strand's ends meet, and the sheet names the pair, after the overrun's line. The horse's
   figure is then less than its whole overrun. Should the sheet also warn that the horse is stopped
   by the rig, or say how much of the overrun was left?
+- **Should `--out` replace a file that it may write but can't read?** The ticket has any file but a
+  rig replaced, yet this one may be a rig, and rule 12 comes first. So unless it's empty, it's left
+  alone, and the exit code is 3.
 
 ## Rules that must always hold
 1. The pulls on every moving block cancel exactly, and every rope is taut.
@@ -26,6 +29,7 @@
 9. Distances never change the balance, and a rig that can't balance is refused for that first.
 10. An overrun never makes a sheet show anything going less far than it goes without one.
 11. A file without `overrun` gets just the sheet that it got before there was such a line.
+12. Saving a sheet never replaces a file that reads as a rig.
 
 ## Other rules
 - The log moves ahead, an anchor's strands lead back unless it's marked `behind`, and a rope turns
@@ -64,5 +68,5 @@
   the order that they have without distances.
 - If several `at` lines are missing, the message names them all.
 - The same file always gives the same sheet.
-- A refused rig leaves the `--out` file as it was. `--out` may not name the rig file, or an exact
-  copy of it, even if the rig comes on standard input.
+- A refused rig leaves the `--out` file as it was. A rig at `--out` is reported after a mistake in
+  the file that's being drawn, and ahead of any refusal.

@@ -21,6 +21,11 @@ The last one prints:
 The exit code is 1 for a rig that's refused, 2 for a mistake in the file or the options, and 3 if a
 file can't be read or written.
 
+`--out` won't replace a file that reads as a rig, whether or not it balances, even through a link.
+It says `--out would overwrite a rig`, and exits with 2. **A rig with a mistake in it isn't
+protected:** it's replaced like any other file. A file that can't be read may be a rig, so unless
+it's empty, it's left alone and the exit code is 3.
+
 ## Writing a rig
 
     # Three strands pull the runner, so this is a 3:1.
@@ -202,8 +207,8 @@ Each answer is also **checked on every run** to be a balance, and that check is 
   - the pull, the ropes' lengths, each start's label, and the order from left to right
   - that the notice lies on the sheet, with nothing drawn over it
 - The numbers in the text summary, on generated rigs.
-- That `--out` never overwrites the rig. It can't tell if another command changed the rig on its way
-  to standard input.
+- That `--out` tells a rig from any other file. It's proved only that nothing is saved until that
+  check has passed. It can't see a rig that another program puts there during the save itself.
 - That the usual tackles are drawn with no crossing. The layout comes from a search, so an unusual
   rig may get more crossings than it needs.
 

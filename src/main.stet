@@ -19,30 +19,43 @@ data Options {
 
 Options is cli.Cli { file as "FILE", out as "-o --out" }
 
-type OutputIsInput {}
+type OutputIsRig {}
+
+// Pipes and devices aren't read, since that could wait forever, or take someone else's input.
+fn holds_rig(path: Path) -> Bool {
+  stat = io.stat(path) else return false
+  stat.kind == :file and stat.size > 0 and rig_file.is_rig(io.read(path))
+}
+
+fn refuse_if_rig(output: Path?) {
+  if output is some(path) and holds_rig(path) { fail OutputIsRig {} }
+}
 
 // Whatever is printed or saved, as a picture or as text, has the notice.
 fn write_sheet(output: Path?, text: Str) {
   proved require text.contains("This sheet assumes parallel ropes and no friction.")
   proved require text.contains("It gives no safe working load.")
 
+  // A file is only replaced once it has been looked at, and found not to be a rig.
+  claim before io.save_or_print(out, _) {
+    if out is some(path) { last holds_rig(path) returned false }
+  }
+
+  claim never uses files except [files.read, io.save_or_print]
+
+  refuse_if_rig(output)
   io.save_or_print(output, add => add(text))
 }
 
 claim never uses files except [files.read, write_sheet]
 claim never uses Stdout except [cli.read, cli.report, write_sheet]
 
-// This goes by what the file holds, since a rig on standard input has no name to compare.
-fn holds_rig(path: Path, rig_bytes: [u8]) -> Bool {
-  stat = io.stat(path) else return false
-  stat.kind == :file and stat.size == rig_bytes.size and io.read(path) == rig_bytes
-}
-
 fn run(options: Options) {
-  rig_bytes = io.reader_or_stdin(options.file?.path()).read_all()
-  rig = rig_file.parse(rig_bytes)
+  rig = rig_file.parse(io.reader_or_stdin(options.file?.path()).read_all())
   output = options.out?.path()
-  if output is some(path) and holds_rig(path, rig_bytes) { fail OutputIsInput {} }
+
+  // This comes ahead of any refusal of the rig. Solving can take a while, so saving asks again.
+  refuse_if_rig(output)
 
   balanced = solver.solve(rig)
   one_pull = Pull.of(balanced)
@@ -68,7 +81,7 @@ fn main() -> u8 {
         place = if mistake.line is some(line) { "line {line}: " } else { "" }
         report_error(2, "{place}{mistake.message}")
       }
-      OutputIsInput(_) => report_error(2, "--out would overwrite the rig")
+      OutputIsRig(_) => report_error(2, "--out would overwrite a rig")
       io.Error(error) => report_error(3, "{error}")
     }
   }

@@ -88,9 +88,34 @@ test "--out can't overwrite a rig that doesn't balance with its mended copy" wit
   })
 }
 
-test "--out replaces any other file, even one of the rig's size" with scenarios {
+test "--out can't overwrite a rig that's written in capitals" with scenarios {
   with_tool(() => {
-    write_file("out.svg", each("", "old", two_to_one.upper_ascii()))
+    write_file("out.svg", two_to_one.upper_ascii())
+    expect run_command("{each("in.rig", "")} -o out.svg", input: two_to_one) == would_overwrite
+    expect read_file("out.svg") == two_to_one.upper_ascii()
+  })
+}
+
+test "a rig at --out is reported after a mistake, and before a refusal" with scenarios {
+  with_tool(() => {
+    expect run_command("-o in.rig", input: "block").stderr == "pulley: line 1: a name is missing\n"
+    expect run_command("-o in.rig", input: "block a\nrope main: a > horse") == would_overwrite
+  })
+}
+
+test "--out leaves a file that it can't read, since that may be a rig" with scenarios {
+  with_tool(() => {
+    main_host().run_function(() => file_details.chmod("in.rig", 0o200))
+    expect run_command("-o in.rig", input: two_to_one)
+      == CommandResult { exit_code: 3, stderr: "pulley: \"in.rig\": access is denied\n" }
+    expect read_file("in.rig") == two_to_one
+  })
+}
+
+test "--out replaces any other file, such as a sheet or a rig with a mistake" with scenarios {
+  with_tool(() => {
+    earlier = run_command(each("", "--text"), input: "rope chain: log > horse").stdout
+    write_file("out.svg", each("", "old", earlier, two_to_one.replace("anchor", "ancher")))
     expect run_command("{each("in.rig", "")} -o out.svg", input: two_to_one) == CommandResult {}
     expect read_file("out.svg") == run_command("in.rig").stdout
   })
@@ -121,7 +146,7 @@ fn made_up_file(seed: u64, preamble: Preamble, damage: Damage?) -> List<u8> {
   bytes
 }
 
-fn is_rig(bytes: [u8]) -> Bool {
+fn reads_as_rig(bytes: [u8]) -> Bool {
   _ = rig_file.parse(bytes) catch _ { return false }
   true
 }
@@ -147,7 +172,7 @@ test "--out keeps a file just if it reads as a rig, however it's reached" (
     out = if reach == :by_name { "old" } else { "link" }
     command = if is_text { "in.rig --text" } else { "in.rig" }
     saved = run_command("{command} -o {out}")
-    if is_rig(contents) {
+    if reads_as_rig(contents) {
       expect saved == would_overwrite
       expect read_file_bytes("old") == contents
     } else {

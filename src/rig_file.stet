@@ -253,3 +253,9 @@ pub fn parse(bytes: [u8]) -> Rig {
   for index, line in text.trim_prefix("\u{feff}").lines() { listing.add_line(line, index + 1) }
   listing.finish()
 }
+
+// Whether the file has no mistake in it. Its rig needn't balance.
+pub fn is_rig(bytes: [u8]) -> Bool {
+  _ = parse(bytes) catch Mistake(_) { return false }
+  true
+}

@@ -54,6 +54,25 @@ cp "$examples/luff-tackle.rig" mine.rig
 expect_exit 2 "$PROGRAM" -o mine.rig < mine.rig
 cmp mine.rig "$examples/luff-tackle.rig"
 
+# So is any other rig, even through a link.
+ln -s mine.rig link.svg
+expect_exit 2 "$PROGRAM" "$examples/spanish-burton.rig" -o link.svg
+expect_text err '--out would overwrite a rig'
+cmp mine.rig "$examples/luff-tackle.rig"
+
+# A pipe or a device is written to, and never read.
+"$PROGRAM" mine.rig > luff.svg
+mkfifo pipe
+timeout 20 cat pipe > piped.svg &
+expect_exit 0 timeout 20 "$PROGRAM" mine.rig -o pipe
+wait
+cmp piped.svg luff.svg
+expect_exit 0 timeout 20 "$PROGRAM" mine.rig -o /dev/null
+expect_exit 0 "$PROGRAM" mine.rig -o /dev/stdout
+cmp out luff.svg
+"$PROGRAM" mine.rig -o /dev/stdout >> out
+cat luff.svg luff.svg | cmp - out
+
 expect_exit 3 "$PROGRAM" missing
 expect_text err 'no such file or folder'
 
