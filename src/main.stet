@@ -24,7 +24,12 @@ type OutputIsRig {}
 // Pipes and devices aren't read, since that could wait forever, or take someone else's input.
 fn holds_rig(path: Path) -> Bool {
   stat = io.stat(path) else return false
-  stat.kind == :file and stat.size > 0 and rig_file.is_rig(io.read(path))
+  if stat.kind != :file or stat.size == 0 { return false }
+
+  // The file may be too large for memory, and its first bytes usually show that it's no rig.
+  file = io.open(path)
+  if file.read_exact(0, 4096) is some(head) and not rig_file.may_begin_rig(head) { return false }
+  rig_file.is_rig(file.read_all())
 }
 
 fn refuse_if_rig(output: Path?) {

@@ -242,20 +242,37 @@ fn Listing.finish(self) -> Rig {
   Rig { title: @title else default_title, bodies: @bodies, ropes, distances: @distances() }
 }
 
+fn lines_in(bytes: [u8]) -> List<Str> {
+  text = bytes.utf8() else fail Mistake { line: none, message: "the file isn't UTF-8 text" }
+  text.trim_prefix("\u{feff}").lines()
+}
+
+fn Listing.of(lines: [Str]) -> Listing {
+  var listing = Listing {}
+  listing.add_body("log", :log, none)
+  listing.add_body("horse", :horse, none)
+  for index, line in lines { listing.add_line(line, index + 1) }
+  listing
+}
+
 pub fn parse(bytes: [u8]) -> Rig {
   claim if succeeds { result.is_well_formed() }
   claim never panics
 
-  text = bytes.utf8() else fail Mistake { line: none, message: "the file isn't UTF-8 text" }
-  var listing = Listing {}
-  listing.add_body("log", :log, none)
-  listing.add_body("horse", :horse, none)
-  for index, line in text.trim_prefix("\u{feff}").lines() { listing.add_line(line, index + 1) }
-  listing.finish()
+  Listing.of(lines_in(bytes)).finish()
 }
 
 // Whether the file has no mistake in it. Its rig needn't balance.
 pub fn is_rig(bytes: [u8]) -> Bool {
   _ = parse(bytes) catch Mistake(_) { return false }
   true
+}
+
+// Returns false only if a file that begins with these bytes has a mistake, however it goes on.
+pub fn may_begin_rig(head: [u8]) -> Bool {
+  var lines = lines_in(head.trim_partial_char()) catch Mistake(_) { return false }
+  cut_short = lines.pop() else return true
+  _ = Listing.of(lines) catch Mistake(_) { return false }
+  first = unicode.trim(cut_short).get(0) else return true
+  first == '#' or first.is_letter()
 }

@@ -29,6 +29,13 @@ timeout 20 "$PROGRAM" long.rig -o long.svg
 expect_count long.svg '>horse: 99991000.0 m ahead<' 1
 expect_count long.svg '>The overrun takes the log 0.0 m past its mark.<' 1
 
+# So long a rig is safe from --out too.
+cp long.rig kept.rig
+code=0
+timeout 20 "$PROGRAM" long.rig -o kept.rig 2> refusal || code=$?
+[ "$code" = 2 ] || { echo "expected exit code 2 for -o kept.rig, but got $code"; exit 1; }
+cmp long.rig kept.rig
+
 # A thousand blocks, each doubling the pull, so that the advantage is 2 to the power of 1,000.
 awk 'BEGIN {
   print "anchor oak\nrope choker: log > b1"
