@@ -543,10 +543,118 @@ test "an overrun can't take a block through its anchor" with scenarios {
       The log makes its haul in one pull.
       The overrun takes the log 0.2 m past its mark.
       The pull ends when runner meets big oak.
+      The rig runs out while the horse still has 0.9 m to walk.
 
     Length of each rope, without knots or turns
       choker: 2.0 m
       fall: 40.0 m
+
+    P is the horse's pull.
+    This sheet assumes parallel ropes and no friction. It gives no safe working load.
+
+    """
+
+  expect_result(rig, CommandResult { stdout: sheet })
+}
+
+test "a rig with no room for any of the overrun says that all of it is left" with scenarios {
+  rig = """
+    title Luff tackle on a stuck log
+    anchor big oak
+    block runner
+    rope choker: log > runner
+    rope fall: runner > big oak > runner > horse
+    at runner: 2
+    at big oak: 20
+    at horse: 6
+    haul 18
+    overrun 1.5
+    """
+
+  sheet = """
+    Luff tackle on a stuck log
+    Advantage 3 : 1
+    For each meter the log moves, the horse walks 3 m the same way.
+
+    Tension in each rope
+      choker: 3 P
+      fall: 1 P
+
+    Load on each anchor
+      big oak: 2 P
+
+    Balance at each moving block
+      runner: 3 P (choker) behind = 3 × 1 P (fall) ahead
+
+    One pull
+      log: 18.0 m ahead
+      runner: 18.0 m ahead
+      horse: 54.0 m ahead
+      The log makes its haul in one pull.
+      The overrun takes the log 0.0 m past its mark.
+      The pull ends when runner meets big oak.
+      The rig runs out while the horse still has 1.5 m to walk.
+
+    Length of each rope, without knots or turns
+      choker: 2.0 m
+      fall: 40.0 m
+
+    P is the horse's pull.
+    This sheet assumes parallel ropes and no friction. It gives no safe working load.
+
+    """
+
+  expect_result(rig, CommandResult { stdout: sheet })
+}
+
+test "what's left of an overrun is exact until it's rounded up" with scenarios {
+  rig = """
+    title Double burton
+    anchor big oak
+    block lower block
+    block flying block
+    rope choker: log > lower block
+    rope runner: lower block > big oak > flying block
+    rope fall: lower block > big oak > lower block > flying block > horse
+    at lower block: 1
+    at flying block: 18.1
+    at big oak: 20
+    at horse: 12
+    haul 8.4
+    overrun 1.5
+    """
+
+  sheet = """
+    Double burton
+    Advantage 5 : 1
+    For each meter the log moves, the horse walks 5 m the opposite way.
+
+    Tension in each rope
+      choker: 5 P
+      runner: 2 P
+      fall: 1 P
+
+    Load on each anchor
+      big oak: 6 P
+
+    Balance at each moving block
+      lower block: 5 P (choker) behind = 2 P (runner) + 3 × 1 P (fall) ahead
+      flying block: 2 × 1 P (fall) behind = 2 P (runner) ahead
+
+    One pull
+      log: 8.5 m ahead
+      lower block: 8.5 m ahead
+      flying block: 8.5 m back
+      horse: 42.7 m back
+      The log makes its haul in one pull.
+      The overrun takes the log 0.1 m past its mark.
+      The pull ends when lower block meets flying block.
+      The rig runs out while the horse still has 0.8 m to walk.
+
+    Length of each rope, without knots or turns
+      choker: 1.0 m
+      runner: 20.9 m
+      fall: 61.2 m
 
     P is the horse's pull.
     This sheet assumes parallel ropes and no friction. It gives no safe working load.
