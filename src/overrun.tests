@@ -85,3 +85,58 @@ test "the same holds for each short haul, until the rig runs out of room" {
 
   expect hauls_made > 100
 }
+
+fn Sheets.cuts_overrun_short(self) -> Bool {
+  @text.contains("The log makes its haul in one pull.") and @text.contains("The pull ends when")
+}
+
+// What's left should be the least that has to come off the overrun for the rig to have room for it.
+// Returns the tenths that the sheet gives, or 0 if the overrun isn't cut short.
+fn expect_true_rest(rig: Rig, haul: Haul, overrun: Overrun) -> Int {
+  sheets = sheets_for(rig, haul, overrun) else return 0
+  warnings = if sheets.cuts_overrun_short() { 1 } else { 0 }
+  expect sheets.text.count("runs out") == warnings and sheets.svg.count("runs out") == warnings
+  if warnings == 0 { return 0 }
+
+  line = split_pull(sheets.text).0.last() else panic("the pull has no lines")
+  figure =
+    line.trim_prefix("The rig runs out while the horse still has ").trim_suffix(" m to walk.")
+  left = figure.replace(".", "").to_int() else panic("the last line is '{line}'")
+  expect sheets.svg.contains(">{line}<") and 0 < left <= overrun
+
+  room = overrun - left
+  if room > 0 {
+    expect sheets_for(rig, haul, Overrun(room))?.cuts_overrun_short() == false
+  }
+
+  expect sheets_for(rig, haul, Overrun(room + 1))?.cuts_overrun_short() == true
+  left
+}
+
+// Generated rigs seldom have room for more.
+type ShortHaul = Haul where it <= 30
+
+test "a sheet says how much is left of an overrun just if a meeting cuts it short" (
+  seed: u64,
+  is_compound: Bool,
+  haul: ShortHaul,
+  overrun: Overrun,
+) {
+  balanced = if is_compound { random_compound(seed) } else { random_balanced(seed) }
+  _ = expect_true_rest(random_paced(balanced, seed).proposal.rig, haul, overrun)
+}
+
+test "that holds whether all, some or none of the overrun is left" {
+  var shares = Set<Text>()
+  for seed in 0..20 {
+    rig = random_paced(random_balanced(u64(seed)), u64(seed)).proposal.rig
+    for haul in 1..=4 {
+      for overrun in [Overrun(1), 7, 10_000] {
+        left = expect_true_rest(rig, haul, overrun)
+        shares.add(if left == 0 { "none" } else if left == overrun { "all" } else { "some" })
+      }
+    }
+  }
+
+  expect shares.size == 3
+}
