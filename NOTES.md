@@ -1,12 +1,6 @@
 # Notes
 
 ## Open questions about the spec
-- **What should a sheet show when the rig has no room for the whole overrun?** The ticket has the
-  log and the blocks go on with the horse, but a luff tackle with 18 m of room, `haul 17.9` and
-  `overrun 1.5` would then take its runner through the tree, against rule 7. So the overrun ends
-  where a strand's ends meet, and the sheet names the pair, after the overrun's line. The horse's
-  figure is then less than its whole overrun. Should the sheet also warn that the horse is stopped
-  by the rig, or say how much of the overrun was left?
 - **Should `--out` replace a file that it may write but can't read?** The ticket has any file but a
   rig replaced, yet this one may be a rig, and rule 12 comes first. So unless it's empty, it's left
   alone, and the exit code is 3.
@@ -30,6 +24,8 @@
 10. An overrun never makes a sheet show anything going less far than it goes without one.
 11. A file without `overrun` gets just the sheet that it got before there was such a line.
 12. Saving a sheet never replaces a file that reads as a rig.
+13. Whenever a meeting cuts an overrun short, the sheet says how much was left, and never less than
+    there was.
 
 ## Other rules
 - The log moves ahead, an anchor's strands lead back unless it's marked `behind`, and a rope turns
@@ -60,7 +56,10 @@
 - An overrun counts only once the log has made its haul. A pull that falls short gets the sheet that
   it gets without the line.
 - A meeting is named after an overrun only if it cuts the overrun short, even to nothing. If the
-  horse's last step ends just as a pair meets, the pair isn't named, as with a haul that's just made.
+  horse's last step ends just as a pair meets, the pair isn't named, as with a haul that's just made,
+  and the rig isn't said to run out.
+- The horse and the log pass each other with no warning, since a file doesn't say how far apart
+  their tracks are.
 - An `overrun` with no `haul` is reported ahead of any missing `at` line.
 - A start is labeled with one decimal, as `at -3.0 m`. The log has no such label.
 - With distances, the log, the horse and each anchor and block get a column of their own in the

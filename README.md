@@ -121,7 +121,8 @@ The figures for its pull include the overrun, and are rounded down:
       The overrun takes the log 0.5 m past its mark.
 
 If the two ends of a strand meet before the horse has walked all of its overrun, the pull ends
-there, and the sheet says so. With `haul 17.8`, the same rig gets:
+there, with the horse pulling on a jammed tackle. The sheet says how much of the overrun was left,
+rounded up. With `haul 17.8`, the same rig gets:
 
     One pull
       log: 18.0 m ahead
@@ -130,6 +131,7 @@ there, and the sheet says so. With `haul 17.8`, the same rig gets:
       The log makes its haul in one pull.
       The overrun takes the log 0.2 m past its mark.
       The pull ends when runner meets big oak.
+      The rig runs out while the horse still has 0.9 m to walk.
 
 If the log falls short of its haul, the overrun changes nothing.
 
@@ -169,6 +171,8 @@ ropes run the same ways and their tensions are in proportion.
   does, and one that fell short ends where it did, with the same meetings.
 - Travel, and how far the log goes past its mark, are rounded down to a tenth of a meter. The
   shortfall is rounded up, and a rope's length is the sum of its strands.
+- What's left of an overrun that's cut short is worked out exactly and rounded up to a tenth, so
+  it's never 0, and never less than there was.
 
 **Where the proofs stop:**
 - They start from the rig as it was read. Apart from the notice, they end at the numbers, before
@@ -196,6 +200,7 @@ Each answer is also **checked on every run** to be a balance, and that check is 
 - That distances leave the rest of the text summary as it was.
 - That an overrun leaves the balance, the ropes' lengths and the picture as they were, that a pull
   which falls short gets the very same sheet, and that no figure as it's written gets smaller.
+- That a sheet says what's left of an overrun just when a meeting cuts it short.
 - That a rig which isn't refused is always drawn, without a crash, and that the sheet shows the
   right numbers. Tests read the SVG of generated rigs back, and check:
   - each rope's path, the numbers on its labels and each anchor's load

@@ -7,7 +7,7 @@ import ./balance { Answer, Balanced, Movement, Proposal, move_of, stretch }
 import ./gearing { are_only_moves, is_loose, values }
 import ./linear { entry }
 import ./refusal { Refusal }
-import ./rig { Distance, Distances, Haul, Rig, Rope, horse, log }
+import ./rig { Distance, Distances, Haul, Overrun, Rig, Rope, horse, log }
 
 // The two ends of a strand. `back` starts further back.
 pub data Pair { back: Size, front: Size }
@@ -207,6 +207,19 @@ pub fn Travel.past_mark(self, haul: Haul) -> Integer {
   }
 
   @tenths(log).sub_int(haul)
+}
+
+// How many tenths of a meter of its overrun the horse doesn't get to walk, rounded up.
+pub fn Travel.unwalked(self, haul: Haul, overrun: Overrun) -> Integer {
+  claim if @parts.value() > 0 and @move_of(log) > 0 {
+    tenth = @parts.value() * @move_of(log)
+    (result.value() - 1) * tenth < @overrun_left(haul, overrun) <= result.value() * tenth
+  }
+
+  past = @moves[log].sub(@parts.mul_int(haul))
+  walked = @moves[horse].abs().mul(past).div_rem_floor(@parts.mul(@moves[log]))
+    else panic("the log moves, and a tenth has some parts")
+  Integer.from_int(overrun).sub(walked.quotient)
 }
 
 // In tenths of a meter.

@@ -72,6 +72,14 @@ test "travel is rounded toward zero, and the shortfall up" {
     """)
 }
 
+test "what's left of an overrun is never shown as nothing" {
+  // The horse has 0.05 m of room after the haul.
+  balanced =
+    paced("log a stump, a horse", "at stump: -1; at a: 1; at horse: 2; haul 1.9; overrun 0.1")
+  expect summarize(balanced, Pull.of(balanced))
+    .contains("The rig runs out while the horse still has 0.1 m to walk.")
+}
+
 fn as_meters(tenths: Int) -> Text { "{tenths / 10}.{tenths % 10} m" }
 
 test "distances only add two sections, which show the pull and the ropes' lengths" (seed: u64) {
@@ -107,6 +115,18 @@ test "distances only add two sections, which show the pull and the ropes' length
       for pair in meetings {
         (back, front) = (rig.bodies[pair.back].name, rig.bodies[pair.front].name)
         added.add("  The pull ends when {back} meets {front}.\n")
+      }
+    }
+
+    if pull is some(:overran(_, _))
+        and distances.haul is some(haul)
+        and distances.overrun is some(overrun) {
+      // The horse's walk to the mark, and its overrun, less the walk that it gets.
+      (walk, unit) = (moves[horse].abs(), moves[log] * parts)
+      left = walk * haul * parts + overrun * unit - walk * moves[log]
+      if left > 0 {
+        figure = as_meters(left.ceil_div(unit))
+        added.add("  The rig runs out while the horse still has {figure} to walk.\n")
       }
     }
 

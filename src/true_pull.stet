@@ -101,8 +101,8 @@ pub spec fn Travel.is_stopped_by(
   }
 }
 
-// How much of its overrun the horse has yet to walk, in some unit. It did as large a share of its
-// walk after the mark as the log did of its travel.
+// How much of its overrun the horse has yet to walk. It did as large a share of its walk after the
+// mark as the log did of its travel. `parts` times the log's move of these units make a tenth.
 pub spec fn Travel.overrun_left(self, haul: Int, overrun: Int) -> Int {
   walk = max(@move_of(horse), -@move_of(horse))
   past = @move_of(log) - haul * @parts.value()

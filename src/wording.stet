@@ -114,10 +114,17 @@ fn pull_lines(rig: Rig, distances: Distances, pull: Pull) -> List<Text> {
     :endless => ["Nothing in the rig ends the pull."]
     :hauled(travel) => travel_lines(rig, travel) + [haul_made]
     :overran(travel, meetings) => {
-      past = travel.past_mark(distances.haul else panic("an overrun follows a haul"))
-      travel_lines(rig, travel)
-        + [haul_made, "The overrun takes the log {meters(past)} past its mark."]
+      (some(haul), some(overrun)) =
+        (distances.haul, distances.overrun) else panic("the rig has a haul and an overrun")
+      var lines = travel_lines(rig, travel)
+        + [haul_made, "The overrun takes the log {meters(travel.past_mark(haul))} past its mark."]
         + meeting_lines(rig, meetings)
+      if not meetings.is_empty() {
+        left = meters(travel.unwalked(haul, overrun))
+        lines.push("The rig runs out while the horse still has {left} to walk.")
+      }
+
+      lines
     }
     :stopped(travel, meetings) => {
       var lines = travel_lines(rig, travel) + meeting_lines(rig, meetings)

@@ -29,6 +29,10 @@ timeout 20 "$PROGRAM" long.rig -o long.svg
 expect_count long.svg '>horse: 99991000.0 m ahead<' 1
 expect_count long.svg '>The overrun takes the log 0.0 m past its mark.<' 1
 
+sed 's/^haul .*/haul 1000/' long.rig > jammed.rig
+timeout 20 "$PROGRAM" jammed.rig -o long.svg
+expect_count long.svg '>The rig runs out while the horse still has 1000.0 m to walk.<' 1
+
 # So long a rig is safe from --out too.
 cp long.rig kept.rig
 code=0
