@@ -733,3 +733,55 @@ test "a mistake in an overrun, or an unknown word, is given its line" with scena
   rig = "rope chain: log > horse\nat horse: 3.5\n{lines}\n"
   expect_result(rig, CommandResult { exit_code: 2, stderr: "pulley: {message}\n" })
 }
+
+test "an unusual line break can't hide a line" with scenarios {
+  luff = "title Luff tackle on a stuck log\nanchor big oak\nblock runner\n"
+    + "rope choker: log > runner\nrope fall: runner > big oak > runner > horse\n"
+    + "at runner: 2\nat big oak: 20\nat horse: 6\nhaul 10\n"
+  (rig, line) = each(
+    ("{luff}# slow to stop\roverrun 1.5\n", 10),
+    ("rope chain: log > horse\nat horse: 3.5\ntitle Straight pull\u{2028}haul 25\n", 3),
+    (luff.replace("\n", "\r"), 1),
+  )
+  message = "line {line}: the line has an unusual line break in it"
+  expect_result(rig, CommandResult { exit_code: 2, stderr: "pulley: {message}\n" })
+}
+
+test "an unusual line break is harmless at either end of a line" with scenarios {
+  rig = "title Luff tackle on a stuck log\r\nanchor big oak\r\nblock runner\r\n"
+    + "rope choker: log > runner\r\nrope fall: runner > big oak > runner > horse\r\n"
+    + "at runner: 2\r\nat big oak: 20\r\nat horse: 6\r\n\u{c}\nhaul 17.5\r\r\n\u{c}overrun 1.5\r"
+
+  sheet = """
+    Luff tackle on a stuck log
+    Advantage 3 : 1
+    For each meter the log moves, the horse walks 3 m the same way.
+
+    Tension in each rope
+      choker: 3 P
+      fall: 1 P
+
+    Load on each anchor
+      big oak: 2 P
+
+    Balance at each moving block
+      runner: 3 P (choker) behind = 3 × 1 P (fall) ahead
+
+    One pull
+      log: 18.0 m ahead
+      runner: 18.0 m ahead
+      horse: 54.0 m ahead
+      The log makes its haul in one pull.
+      The overrun takes the log 0.5 m past its mark.
+
+    Length of each rope, without knots or turns
+      choker: 2.0 m
+      fall: 40.0 m
+
+    P is the horse's pull.
+    This sheet assumes parallel ropes and no friction. It gives no safe working load.
+
+    """
+
+  expect_result(rig, CommandResult { stdout: sheet })
+}
