@@ -143,3 +143,61 @@ test "the first bytes of most other files show that they aren't rigs" {
   expect not may_begin_rig(each("<svg ", "\u{0}\u{0}", "[1, 2", "# Notes\nDear Sam,\nThe"))
   expect not may_begin_rig([u8('a'), 0xff, 'a'])
 }
+
+table Gap             | text: Str  | is_break: Bool {
+  line_feed           | "\n"       | true
+  carriage_return     | "\r"       | true
+  vertical_tab        | "\u{b}"    | true
+  form_feed           | "\u{c}"    | true
+  next_line           | "\u{85}"   | true
+  line_separator      | "\u{2028}" | true
+  paragraph_separator | "\u{2029}" | true
+  space               | " "        | false
+  tab                 | "\t"       | false
+  no_break_space      | "\u{a0}"   | false
+}
+
+// Between them, these have every kind of line.
+const sample_lines: List<Text> = [
+  "# a lesson",
+  "title Luff",
+  "anchor oak",
+  "block a",
+  "rope choker: log > a",
+  "#",
+  "rope fall: a > oak > a > horse",
+  "at a: 2",
+  "at oak: 20",
+  "at horse: 6",
+  "haul 10",
+  "# slow to stop",
+  "overrun 1.5",
+]
+
+// Puts `gaps` above one of the lines, or below the last. They're all that parts it from the next.
+fn expect_nothing_hidden(above: Size, gaps: [Gap]) {
+  (before, after) = (sample_lines[..above].join("\n"), sample_lines[above..].join("\n"))
+  text = before + gaps.map(gap => gap.text).join("") + after
+  is_between = 0 < above < sample_lines.size
+  if not is_between or gaps.has(:line_feed) {
+    expect parse(text) == parse(sample_lines.join("\n"))
+  } else if gaps.any(gap => gap.is_break) {
+    expect mistake_in(text) == "{above}: the line has an unusual line break in it"
+  } else {
+    expect not mistake_in(text).contains("line break")
+  }
+}
+
+test "what follows a line break is read as its own line, or else the break is a mistake" (
+  gaps: List<Gap>,
+) {
+  for above in 0..=sample_lines.size { expect_nothing_hidden(above, gaps) }
+}
+
+test "that holds for each break, alone or beside any other white space" {
+  (first, second) = (each(Gap.all), each(Gap.all))
+  for above in 0..=sample_lines.size {
+    expect_nothing_hidden(above, [first])
+    expect_nothing_hidden(above, [first, second])
+  }
+}
