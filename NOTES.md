@@ -22,10 +22,12 @@
 8. A pull that falls short of the haul, or has none, ends just where a named pair really meets.
 9. Distances never change the balance, and a rig that can't balance is refused for that first.
 10. An overrun never makes a sheet show anything going less far than it goes without one.
-11. A file without `overrun` gets just the sheet that it got before there was such a line.
+11. A file without `overrun`, and with no mistake in it, gets just the sheet that it got before
+    there was such a line.
 12. Saving a sheet never replaces a file that reads as a rig.
 13. Whenever a meeting cuts an overrun short, the sheet says how much was left, and never less than
     there was.
+14. No text after a line break is silently taken as part of the line before it.
 
 ## Other rules
 - The log moves ahead, an anchor's strands lead back unless it's marked `behind`, and a rope turns
@@ -38,6 +40,8 @@
   file. So reordering the lines may change what's named.
 - There's no limit on a rig's size, though refusing a tangle of 200 blocks can take many minutes.
 - Lines may come in any order. Names may have spaces, but not `>` or `:`, and case doesn't matter.
+- An unusual line break is reported ahead of any other mistake on its line. White space is
+  Unicode's, so it includes a no-break space, but not a zero-width one.
 - Beside a number, a name in a right-to-left script is followed by an invisible left-to-right mark,
   so that the number stays with its unit.
 - An anchor or a block that no rope reaches is a mistake in the file.

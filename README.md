@@ -49,6 +49,10 @@ it's empty, it's left alone and the exit code is 3.
 | `overrun 1.5` | How many meters the horse walks on once the log has made its haul. It may be left out. |
 | `# WORDS` | A comment, on a line of its own. |
 
+Lines end with a line feed, and messages count them that way. A carriage return, vertical tab, form
+feed, U+0085, U+2028 or U+2029 is harmless at the start or the end of a line. With text on both
+sides of it, it's a mistake, even in a comment, since some editors would show two lines there.
+
 A rope is tied at the first and last stops of its route, and turns back round a wheel at each stop
 between. So an anchor in the middle of a route has a pulley hung on it, and a block that's named
 twice has two wheels. `log` and `horse` are always there, and just one rope ends at the horse. To
@@ -189,6 +193,7 @@ Each answer is also **checked on every run** to be a balance, and that check is 
 **Only tested:**
 - That the rig which is read is the one that the file describes, and that fractions are printed in
   lowest terms.
+- That an unusual line break never hides a line.
 - What a refusal says. On thousands of generated rigs, a slow model confirms its reason, and that it
   names a block with a part in the failure: some set of blocks can balance without that one but not
   with it, or it's on the rope whose load is unknown, or among the blocks that have no order. One

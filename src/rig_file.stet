@@ -33,6 +33,11 @@ type Listing {
 
 fn single_spaced(text: Str) -> Text { unicode.words(text).join(" ") }
 
+// Only a line feed ends a line here, but some editors also start a new one at each of these.
+fn is_unusual_break(char: Char) -> Bool {
+  char is '\r' | '\u{b}' | '\u{c}' | '\u{85}' | '\u{2028}' | '\u{2029}'
+}
+
 fn read_name(text: Str, line: Int) -> Text {
   name = single_spaced(text)
   if unicode.name_key(name).is_empty() { fail Mistake { line, message: "a name is missing" } }
@@ -126,6 +131,10 @@ fn Listing.add_overrun(edit self, text: Str, line: Int) {
 
 fn Listing.add_line(edit self, raw: Str, line: Int) {
   claim if succeeds and lists_log_and_horse(old @bodies) { lists_log_and_horse(@bodies) }
+
+  if unicode.trim(raw).chars.any(char => is_unusual_break(char)) {
+    fail Mistake { line, message: "the line has an unusual line break in it" }
+  }
 
   text = single_spaced(raw)
   if text.is_empty() or text.starts_with("#") { return }
