@@ -39,7 +39,7 @@
   it names a block where the horse's pull divides in unknown shares, and the last such rope in the
   file. So reordering the lines may change what's named.
 - There's no limit on a rig's size, though refusing a tangle of 200 blocks can take many minutes.
-- Lines may come in any order. Names may have spaces, but not `>` or `:`, and case doesn't matter.
+- Lines may come in any order. Names may have spaces, but not `>` or `:`.
 - An unusual line break is reported ahead of any other mistake on its line. White space is
   Unicode's, so it includes a no-break space, but not a zero-width one.
 - Beside a number, a name in a right-to-left script is followed by an invisible left-to-right mark,

@@ -49,6 +49,9 @@ it's empty, it's left alone and the exit code is 3.
 | `overrun 1.5` | How many meters the horse walks on once the log has made its haul. It may be left out. |
 | `# WORDS` | A comment, on a line of its own. |
 
+Case doesn't matter in a name, except for Turkish dotted and dotless i. `I` only matches `i`, so
+`İncir` doesn't match `incir`, nor `Ihlamur` `ıhlamur`. Write such a name the same way each time.
+
 Lines end with a line feed, and messages count them that way. A carriage return, vertical tab, form
 feed, U+0085, U+2028 or U+2029 is harmless at the start or the end of a line. With text on both
 sides of it, it's a mistake, even in a comment, since some editors would show two lines there.
@@ -219,8 +222,10 @@ Each answer is also **checked on every run** to be a balance, and that check is 
 - The numbers in the text summary, on generated rigs.
 - That `--out` tells a rig from any other file. It's proved only that nothing is saved until that
   check has passed. It can't see a rig that another program puts there during the save itself.
-- That the usual tackles are drawn with no crossing. The layout comes from a search, so an unusual
-  rig may get more crossings than it needs.
+- That the usual tackles are drawn with no crossing if they have no distances. Distances set the
+  order from left to right, which can put a rope over a bar, as in a Spanish burton whose horse
+  starts behind both blocks. The layout comes from a search, so a rig may get more crossings than it
+  needs.
 
 As a check on what the proofs mean by a balance, the solver is also compared on 20,000 rigs with a
 slow model that tries every order of the blocks.

@@ -1,6 +1,6 @@
 import ./samples { doubling_routes, random_balanced, solved }
 
-test "the usual tackles have no crossing" {
+test "without distances, the usual tackles have no crossing" {
   routes = each(
     "log horse",
     "log oak stump horse",

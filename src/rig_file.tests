@@ -23,6 +23,13 @@ test "reads a rig, whatever its order, case and spacing" {
 
 expect parse("rope trace: log > horse").title == "Pulley rigging"
 
+test "case doesn't matter in a name, except for Turkish dotted and dotless i" {
+  expect mistake_in("anchor Çam; rope a: log > çam > horse") == "none"
+  (listed, used) = each(("İncir", "incir"), ("Ihlamur", "ıhlamur"))
+  expect mistake_in("anchor {listed}; rope a: log > {used} > horse")
+    == "2: '{used}' isn't listed as an anchor or a block"
+}
+
 test "says what's wrong with a line" {
   expect mistake_in("tree oak")
     == "1: a line begins with title, anchor, block, rope, at, haul or overrun, not 'tree'"
