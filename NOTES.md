@@ -60,8 +60,8 @@
 - An overrun counts only once the log has made its haul. A pull that falls short gets the sheet that
   it gets without the line.
 - A meeting is named after an overrun only if it cuts the overrun short, even to nothing. If the
-  horse's last step ends just as a pair meets, the pair isn't named, as with a haul that's just made,
-  and the rig isn't said to run out.
+  horse's last step ends just as a pair meets, the pair isn't named, as with a haul that's just
+  made, and the rig isn't said to run out.
 - The horse and the log pass each other with no warning, since a file doesn't say how far apart
   their tracks are.
 - An `overrun` with no `haul` is reported ahead of any missing `at` line.
