@@ -1,7 +1,7 @@
 // Compares the sheets that generated rigs get with an overrun and without it.
 import ./arrange { arrange }
 import ./pull { Pull }
-import ./rig { Distances, Haul, Overrun, Rig }
+import ./rig { Distances, Haul, Overrun, Rig, Target }
 import ./samples { random_balanced, random_compound, random_paced }
 import ./sheet { draw_sheet }
 import ./solver
@@ -12,7 +12,7 @@ data Sheets { text: Text, svg: Text }
 // Returns none for a rig whose distances are refused.
 fn sheets_for(take rig: Rig, haul: Haul, overrun: Overrun?) -> Sheets? {
   starts = rig.distances?.starts else panic("it has distances")
-  rig.distances = Distances { starts, haul, overrun }
+  rig.distances = Distances { starts, target: Target { haul, overrun } }
   balanced = solver.solve(rig)
   pull = Pull.of(balanced) catch :free_to_slide(_) { return none }
   grid = arrange(balanced.proposal, effort: 0)

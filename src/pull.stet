@@ -7,7 +7,7 @@ import ./balance { Answer, Balanced, Movement, Proposal, move_of, stretch }
 import ./gearing { are_only_moves, is_loose, values }
 import ./linear { entry }
 import ./refusal { Refusal }
-import ./rig { Distance, Distances, Haul, Overrun, Rig, Rope, horse, log }
+import ./rig { Distance, Distances, Haul, Overrun, Rig, Rope, Target, horse, log }
 
 // The two ends of a strand. `back` starts further back.
 pub data Pair { back: Size, front: Size }
@@ -79,14 +79,14 @@ fn Limit.is_before(self, other: Limit) -> Bool {
 
 // Where the horse would stop if nothing met: at the haul, or its overrun beyond that. Returns none
 // if there's no haul.
-fn goal_of(distances: Distances, steps: [Integer]) -> Limit? {
+fn goal_of(target: Target?, steps: [Integer]) -> Limit? {
   proved require move_of(values(steps), log) > 0
   require not steps[horse].is_zero()
-  claim is_goal(result, distances, values(steps))
+  claim is_goal(result, target, values(steps))
   claim if result is some(goal) { goal.is_ahead() }
 
-  haul = try distances.haul
-  overrun = distances.overrun
+  haul = try target?.haul
+  overrun = target?.overrun
     else return Limit { distance: Integer.from_int(haul), steps: steps[log] }
 
   // This is haul / steps[log] + overrun / stride.
@@ -163,18 +163,21 @@ pub fn Pull.of(balanced: Balanced) -> Pull? {
   distances = try balanced.proposal.rig.distances
   pairs = joined_pairs(balanced.proposal, distances.starts)
   steps = gearing.steps_of(balanced)
-  goal = goal_of(distances, steps)
+  goal = goal_of(distances.target, steps)
   limit = first_limit(goal, distances.starts, pairs, steps) else return :endless
   travel = limit.travel(steps)
   proof first_limit_is_possible(answer, distances, pairs, values(steps), limit, travel)
-  proof limit_beside_goal(distances, values(steps), goal, limit, travel)
+  proof limit_beside_goal(distances.target, values(steps), goal, limit, travel)
   if goal is some(end) and not limit.is_before(end) {
-    return if distances.overrun is none { :hauled(travel) } else { :overran(travel, []) }
+    return if distances.target?.overrun is none { :hauled(travel) } else { :overran(travel, []) }
   }
 
   meetings = travel.meetings(distances.starts, pairs)
   proof meetings_are_true(answer, distances, pairs, values(steps), limit, travel, meetings)
-  if distances.haul is some(haul) and travel.makes(haul) { return :overran(travel, meetings) }
+  if distances.target?.haul is some(haul) and travel.makes(haul) {
+    return :overran(travel, meetings)
+  }
+
   :stopped(travel, meetings)
 }
 

@@ -120,7 +120,8 @@ fn Trial.meetings_at(self, top: Int, bottom: Int) -> List<Pair> {
 // Returns the kind of ending, having checked the pull against the model.
 fn compare(balanced: Balanced) -> Text {
   rig = balanced.proposal.rig
-  Distances { starts, haul, overrun } = rig.distances else panic("it has distances")
+  Distances { starts, target } = rig.distances else panic("it has distances")
+  (haul, overrun) = (target?.haul, target?.overrun)
   pull = Pull.of(balanced) catch :free_to_slide(_) { return "slides" }
   rates =
     List.filled_by(starts.size, body => rate_of(balanced.proposal, body) else panic("it slides"))

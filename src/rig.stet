@@ -17,8 +17,11 @@ pub type Distance = Int where -10_000 <= it <= 10_000
 pub type Haul = Distance where it > 0
 pub type Overrun = Haul
 
-// Where each body starts, how far the log has to go, and how far the horse walks on after that.
-pub data Distances { starts: List<Distance>, haul: Haul?, overrun: Overrun? = none }
+// How far the log has to go, and how far the horse walks on after that.
+pub data Target { haul: Haul, overrun: Overrun? }
+
+// `starts` has where each body starts. With no target, the horse pulls for as long as it can.
+pub data Distances { starts: List<Distance>, target: Target? }
 
 pub data Rig { title: Text, bodies: List<Body>, ropes: List<Rope>, distances: Distances? = none }
 

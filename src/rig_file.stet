@@ -1,8 +1,8 @@
 // Reads the text in which a logger lists a rig. README.md describes it.
 import unicode
 import ./rig {
-  Body, Distance, Distances, Haul, Kind, Overrun, Rig, Rope, horse, is_route, lists_log_and_horse,
-  log,
+  Body, Distance, Distances, Haul, Kind, Overrun, Rig, Rope, Target, horse, is_route,
+  lists_log_and_horse, log,
 }
 
 // `line` is none for a mistake in the file as a whole.
@@ -189,13 +189,18 @@ fn Listing.route_of(self, rope: ListedRope) -> List<Size> {
   route
 }
 
-// Returns none if the file has neither an `at` line nor a haul.
-fn Listing.distances(self) -> Distances? {
+fn Listing.target(self) -> Target? {
   if @haul is none and @overrun is some(overrun) {
     fail Mistake { line: overrun.line, message: "an overrun needs a haul" }
   }
 
-  if @start_by_key.is_empty() and @haul is none { return none }
+  Target { haul: try @haul, overrun: @overrun?.distance }
+}
+
+// Returns none if the file has neither an `at` line nor a haul.
+fn Listing.distances(self) -> Distances? {
+  target = @target()
+  if @start_by_key.is_empty() and target is none { return none }
 
   var given = Map<Size, Distance>()
   given[log] = 0
@@ -217,7 +222,7 @@ fn Listing.distances(self) -> Distances? {
     fail Mistake { line: none, message: "there's no 'at' line for {missing.join(" or ")}" }
   }
 
-  Distances { starts, haul: @haul, overrun: @overrun?.distance }
+  Distances { starts, target }
 }
 
 fn Listing.finish(self) -> Rig {

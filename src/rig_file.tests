@@ -61,17 +61,18 @@ test "says what's wrong with the routes" {
 
 test "reads distances from anywhere in the file, in tenths of a meter" {
   text = "HAUL 8\nAt Big  Oak : 12.5\nanchor big oak\nrope line: log > big oak > horse\nat horse:-3"
-  expect parse(text).distances == Distances { starts: [0, -30, 125], haul: 80 }
+  expect parse(text).distances
+    == Distances { starts: [0, -30, 125], target: Target { haul: 80, overrun: none } }
   expect parse(text.replace("HAUL 8", "")).distances
-    == Distances { starts: [0, -30, 125], haul: none }
+    == Distances { starts: [0, -30, 125], target: none }
   expect parse("rope trace: log > horse").distances is none
 }
 
 test "reads an overrun, before or after its haul" {
   rig = "rope a: log > horse\nat horse: 3\nhaul 8"
   expect parse(each("OverRun 1.5\n{rig}", "{rig}\noverrun 1.5")).distances
-    == Distances { starts: [0, 30], haul: 80, overrun: 15 }
-  expect parse("{rig}\noverrun 1000").distances?.overrun == 10_000
+    == Distances { starts: [0, 30], target: Target { haul: 80, overrun: 15 } }
+  expect parse("{rig}\noverrun 1000").distances?.target?.overrun == 10_000
 }
 
 test "reads every distance from -1000 to 1000" {

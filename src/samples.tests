@@ -1,7 +1,7 @@
 // Rigs for the tests of every module.
 import random
 import ./balance { Balanced }
-import ./rig { Distance, Distances, Haul, Overrun, Rig, log }
+import ./rig { Distance, Distances, Haul, Overrun, Rig, Target, log }
 import ./rig_file
 import ./solver
 
@@ -148,13 +148,10 @@ pub fn random_paced(balanced: Balanced, seed: u64) -> Balanced {
     }
   }
 
-  haul = Haul.of(rng.below(2) * (1 + rng.below(spread)))
-  rig.distances = Distances {
-    starts: starts.map(start => Distance(start - starts[log])),
-    haul,
-    overrun: if haul is none { none } else { Overrun.of(rng.below(2) * (1 + rng.below(spread))) },
-  }
+  target = Haul.of(rng.below(2) * (1 + rng.below(spread)))
+    .map(haul => Target { haul, overrun: Overrun.of(rng.below(2) * (1 + rng.below(spread))) })
 
+  rig.distances = Distances { starts: starts.map(start => Distance(start - starts[log])), target }
   solver.solve(rig) catch refusal { panic("{refusal.message()}") }
 }
 

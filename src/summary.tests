@@ -105,7 +105,7 @@ test "distances only add two sections, which show the pull and the ropes' length
 
     if pull is not some(:stopped(_, _)) {
       added.add("  The log makes its haul in one pull.\n")
-      if distances.overrun is not none and distances.haul is some(haul) {
+      if distances.target?.overrun is not none and distances.target?.haul is some(haul) {
         past = as_meters((moves[log] - haul * parts) / parts)
         added.add("  The overrun takes the log {past} past its mark.\n")
       }
@@ -119,8 +119,8 @@ test "distances only add two sections, which show the pull and the ropes' length
     }
 
     if pull is some(:overran(_, _))
-        and distances.haul is some(haul)
-        and distances.overrun is some(overrun) {
+        and distances.target?.haul is some(haul)
+        and distances.target?.overrun is some(overrun) {
       // The horse's walk to the mark, and its overrun, less the walk that it gets.
       (walk, unit) = (moves[horse].abs(), moves[log] * parts)
       left = walk * haul * parts + overrun * unit - walk * moves[log]
@@ -130,7 +130,7 @@ test "distances only add two sections, which show the pull and the ropes' length
       }
     }
 
-    if pull is some(:stopped(_, _)) and distances.haul is some(haul) {
+    if pull is some(:stopped(_, _)) and distances.target?.haul is some(haul) {
       added.add(
         "  The log is still {as_meters((haul * parts - moves[log]).ceil_div(parts))} short.\n"
       )

@@ -132,13 +132,11 @@ pub spec fn Pull.is_true(self, answer: Answer, distances: Distances) -> Bool {
   match self {
     :hauled(travel) => {
       travel.is_true(answer, starts)
-        and distances.overrun is none
-        and distances.haul is some(haul)
+        and distances.target is some(Target { haul, overrun: none })
         and travel.move_of(log) == haul * travel.parts.value()
     }
     :overran(travel, meetings) => {
-      haul = distances.haul else return false
-      overrun = distances.overrun else return false
+      some(Target { haul, overrun: some(overrun) }) = distances.target else return false
       left = travel.overrun_left(haul, overrun)
       travel.is_true(answer, starts)
         and travel.move_of(log) >= haul * travel.parts.value()
@@ -151,10 +149,12 @@ pub spec fn Pull.is_true(self, answer: Answer, distances: Distances) -> Bool {
     }
     :stopped(travel, meetings) => {
       travel.is_true(answer, starts)
-        and (if distances.haul is some(haul) { travel.move_of(log) < haul * travel.parts.value() })
+        and (if distances.target?.haul is some(haul) {
+          travel.move_of(log) < haul * travel.parts.value()
+        })
         and travel.is_stopped_by(meetings, answer.rig.ropes, starts)
     }
-    :endless => distances.haul is none and nothing_closes(answer, starts)
+    :endless => distances.target is none and nothing_closes(answer, starts)
   }
 }
 
@@ -168,10 +168,16 @@ pub spec fn Travel.goes_as_far_as(self, other: Travel) -> Bool {
 
 // With an overrun, a pull that made its haul still does, and nothing goes less far. One that fell
 // short ends where it did, with the same meetings.
-pub proof fn overrun_does_no_harm(answer: Answer, distances: Distances, plain: Pull, longer: Pull) {
-  require distances.haul is not none, distances.overrun is not none
-  require plain.is_true(answer, Distances { ..distances, overrun: none })
-  require longer.is_true(answer, distances)
+pub proof fn overrun_does_no_harm(
+  answer: Answer,
+  starts: List<Distance>,
+  haul: Haul,
+  overrun: Overrun,
+  plain: Pull,
+  longer: Pull,
+) {
+  require plain.is_true(answer, Distances { starts, target: Target { haul, overrun: none } })
+  require longer.is_true(answer, Distances { starts, target: Target { haul, overrun } })
   claim match plain {
     :hauled(before) => longer is :overran(after, _) and after.goes_as_far_as(before)
     :stopped(before, met) => {
@@ -183,11 +189,10 @@ pub proof fn overrun_does_no_harm(answer: Answer, distances: Distances, plain: P
     :overran(_, _) | :endless => false
   }
 
-  starts = distances.starts
   if plain is :hauled(before) | :stopped(before, _)
       and longer is :overran(after, _) | :stopped(after, _) {
-    compare_travels(answer, starts, before, after, distances.haul else 0)
-    compare_travels(answer, starts, after, before, distances.haul else 0)
+    compare_travels(answer, starts, before, after, haul)
+    compare_travels(answer, starts, after, before, haul)
     if plain is :stopped(_, met) { none_passes_meeting(answer, starts, before, met[0], after) }
     if longer is :stopped(_, meetings) {
       none_passes_meeting(answer, starts, after, meetings[0], before)

@@ -3,7 +3,7 @@ import big { Integer }
 import ./balance { Balanced }
 import ./fraction { Fraction }
 import ./pull { Pair, Pull, Travel, rope_length }
-import ./rig { Distances, Rig, Side, horse, log }
+import ./rig { Distances, Rig, Side, Target, horse, log }
 
 pub data Section { heading: Text, lines: List<Text> }
 
@@ -114,8 +114,8 @@ fn pull_lines(rig: Rig, distances: Distances, pull: Pull) -> List<Text> {
     :endless => ["Nothing in the rig ends the pull."]
     :hauled(travel) => travel_lines(rig, travel) + [haul_made]
     :overran(travel, meetings) => {
-      (some(haul), some(overrun)) =
-        (distances.haul, distances.overrun) else panic("the rig has a haul and an overrun")
+      some(Target { haul, overrun: some(overrun) }) =
+        distances.target else panic("the rig has a haul and an overrun")
       var lines = travel_lines(rig, travel)
         + [haul_made, "The overrun takes the log {meters(travel.past_mark(haul))} past its mark."]
         + meeting_lines(rig, meetings)
@@ -128,7 +128,7 @@ fn pull_lines(rig: Rig, distances: Distances, pull: Pull) -> List<Text> {
     }
     :stopped(travel, meetings) => {
       var lines = travel_lines(rig, travel) + meeting_lines(rig, meetings)
-      if distances.haul is some(haul) {
+      if distances.target?.haul is some(haul) {
         lines.push("The log is still {meters(travel.shortfall(haul))} short.")
       }
 

@@ -39,11 +39,11 @@ spec fn Limit.is_within_all(self, starts: [Distance], pairs: [Pair], steps: [Int
   @is_ahead() and every pair in pairs { @is_within(gap_of(pair, starts), closing_of(pair, steps)) }
 }
 
-spec fn is_goal(goal: Limit?, distances: Distances, steps: [Int]) -> Bool {
-  end = goal else return distances.haul is none
-  haul = distances.haul else return false
+spec fn is_goal(goal: Limit?, target: Target?, steps: [Int]) -> Bool {
+  end = goal else return target is none
+  haul = target?.haul else return false
   (step, stride) = (move_of(steps, log), max(move_of(steps, horse), -move_of(steps, horse)))
-  overrun = distances.overrun else return end.equals(haul, step)
+  overrun = target?.overrun else return end.equals(haul, step)
   stride > 0 and end.equals(stride * haul + step * overrun, step * stride)
 }
 
@@ -255,18 +255,18 @@ proof fn meetings_are_true(
 
 // What's left of the haul, or else of the overrun, is in proportion to what's left before the goal.
 proof fn limit_beside_goal(
-  distances: Distances,
+  target: Target?,
   steps: [Int],
   goal: Limit?,
   limit: Limit,
   travel: Travel,
 ) {
-  require is_goal(goal, distances, steps), limit.is_ahead(), travel.is_at(limit, steps)
+  require is_goal(goal, target, steps), limit.is_ahead(), travel.is_at(limit, steps)
   require move_of(steps, log) > 0
-  claim if goal is some(end) and distances.haul is some(haul) {
+  claim if goal is some(end) and target?.haul is some(haul) {
     room = end.distance.value() * limit.steps.value() - limit.distance.value() * end.steps.value()
     past = travel.move_of(log) - haul * travel.parts.value()
-    if distances.overrun is some(overrun) {
+    if target?.overrun is some(overrun) {
       travel.overrun_left(haul, overrun) == limit.distance.value() * room and (room > 0 or past > 0)
     } else {
       past == -room
