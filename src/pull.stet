@@ -15,12 +15,17 @@ pub data Pair { back: Size, front: Size }
 // How far ahead each body goes. So that they're exact, `parts` of these make a tenth of a meter.
 pub data Travel { moves: List<Integer>, parts: Integer }
 
-// An overrun has meetings only if they cut it short.
-pub type Pull =
-  | hauled(Travel)
-  | overran(Travel, meetings: List<Pair>)
-  | stopped(Travel, meetings: List<Pair>)
-  | endless
+// How a pull ends. `meetings` has the pairs whose meeting ends it, so it's never empty.
+pub type Ending =
+  | endless                                               // There's no haul, and nothing meets.
+  | met(Travel, meetings: List<Pair>)                     // There's no haul, but a pair meets.
+  | fell_short(Travel, meetings: List<Pair>, Haul)        // A pair meets before the haul is made.
+  | hauled(Travel)                                        // The haul is made, and has no overrun.
+  | overran(Travel, Haul)                                 // The horse walks all of its overrun.
+  | ran_out(Travel, meetings: List<Pair>, Haul, Overrun)  // A meeting cuts the overrun short.
+
+// All that a sheet says about a rig's distances. Each rope's length is in tenths of a meter.
+pub data Pull { ending: Ending, rope_lengths: List<Int> }
 
 // A point in the pull: when something that moves `steps` has covered `distance`.
 data Limit { distance: Integer, steps: Integer }
@@ -145,6 +150,32 @@ fn Travel.meetings(self, starts: [Distance], pairs: [Pair]) -> List<Pair> {
   meetings
 }
 
+fn Ending.of(balanced: Balanced, distances: Distances) -> Ending {
+  spec answer = balanced.proposal.exact()
+  claim if succeeds { result.is_true(answer, distances) }
+  claim fails == has_no_pull(answer, distances.starts)
+
+  pairs = joined_pairs(balanced.proposal, distances.starts)
+  steps = gearing.steps_of(balanced)
+  goal = goal_of(distances.target, steps)
+  limit = first_limit(goal, distances.starts, pairs, steps) else return :endless
+  travel = limit.travel(steps)
+  proof first_limit_is_possible(answer, distances, pairs, values(steps), limit, travel)
+  proof limit_beside_goal(distances.target, values(steps), goal, limit, travel)
+  if distances.target is some(target) and goal is some(end) and not limit.is_before(end) {
+    return if target.overrun is none { :hauled(travel) } else { :overran(travel, target.haul) }
+  }
+
+  meetings = travel.meetings(distances.starts, pairs)
+  proof meetings_are_true(answer, distances, pairs, values(steps), limit, travel, meetings)
+  target = distances.target else return :met(travel, meetings)
+  if target.overrun is some(overrun) and travel.makes(target.haul) {
+    return :ran_out(travel, meetings, target.haul, overrun)
+  }
+
+  :fell_short(travel, meetings, target.haul)
+}
+
 // Returns none for a rig that has no distances.
 pub fn Pull.of(balanced: Balanced) -> Pull? {
   spec answer = balanced.proposal.exact()
@@ -153,32 +184,16 @@ pub fn Pull.of(balanced: Balanced) -> Pull? {
     result is some(pull) and pull.is_true(answer, distances)
   }
 
-  // It's refused just if a strand starts wrongly, or the ropes don't set every body's travel.
   claim if answer.rig.distances is some(distances) {
-    fails
-      == (not starts_rightly(answer, distances.starts)
-        or any body in 0..answer.rig.bodies.size { is_loose(answer, body) })
+    fails == has_no_pull(answer, distances.starts)
   }
 
-  distances = try balanced.proposal.rig.distances
-  pairs = joined_pairs(balanced.proposal, distances.starts)
-  steps = gearing.steps_of(balanced)
-  goal = goal_of(distances.target, steps)
-  limit = first_limit(goal, distances.starts, pairs, steps) else return :endless
-  travel = limit.travel(steps)
-  proof first_limit_is_possible(answer, distances, pairs, values(steps), limit, travel)
-  proof limit_beside_goal(distances.target, values(steps), goal, limit, travel)
-  if goal is some(end) and not limit.is_before(end) {
-    return if distances.target?.overrun is none { :hauled(travel) } else { :overran(travel, []) }
+  rig = balanced.proposal.rig
+  distances = try rig.distances
+  Pull {
+    ending: Ending.of(balanced, distances),
+    rope_lengths: rig.ropes.map(rope => rope_length(rope.route, distances.starts)),
   }
-
-  meetings = travel.meetings(distances.starts, pairs)
-  proof meetings_are_true(answer, distances, pairs, values(steps), limit, travel, meetings)
-  if distances.target?.haul is some(haul) and travel.makes(haul) {
-    return :overran(travel, meetings)
-  }
-
-  :stopped(travel, meetings)
 }
 
 // How many whole tenths of a meter a body goes, whichever way that is.
@@ -226,7 +241,7 @@ pub fn Travel.unwalked(self, haul: Haul, overrun: Overrun) -> Integer {
 }
 
 // In tenths of a meter.
-pub fn rope_length(route: [Size], starts: [Distance]) -> Int {
+fn rope_length(route: [Size], starts: [Distance]) -> Int {
   claim result == length_at_start(route, starts)
 
   var length = 0

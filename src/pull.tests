@@ -10,23 +10,25 @@ fn outcome(routes: Str, lines: Str) -> Text {
   balanced = paced(routes, lines)
   bodies = balanced.proposal.rig.bodies
   pull = Pull.of(balanced) catch refusal { return refusal.message() }
-  match pull else panic("it has distances") {
-    :endless => "endless"
-    :hauled(travel) => "{fraction.Fraction(travel.moves[log], travel.parts)} hauled"
-    :stopped(travel, meetings) | :overran(travel, meetings) => {
-      var words = meetings.map(pair => "{bodies[pair.back].name}-{bodies[pair.front].name}")
-      if pull is some(:overran(_, _)) { words.insert(0, "overran") }
-      "{fraction.Fraction(travel.moves[log], travel.parts)} {words.join(" ")}"
-    }
+  (travel, word, meetings) = match pull?.ending else panic("it has distances") {
+    :endless => return "endless"
+    :met(travel, meetings) => (travel, "met", meetings)
+    :fell_short(travel, meetings, _) => (travel, "fell short", meetings)
+    :hauled(travel) => (travel, "hauled", List<Pair>())
+    :overran(travel, _) => (travel, "overran", List<Pair>())
+    :ran_out(travel, meetings, _, _) => (travel, "ran out", meetings)
   }
+
+  pairs = meetings.map(pair => " {bodies[pair.back].name}-{bodies[pair.front].name}")
+  "{fraction.Fraction(travel.moves[log], travel.parts)} {word}{pairs.join("")}"
 }
 
 test "the haul or a meeting ends the pull, whichever comes first" {
   (luff, starts) = ("log a, a oak a horse", "at a: 2; at oak: 20; at horse: 6")
-  expect outcome(luff, starts) == "180 a-oak"
+  expect outcome(luff, starts) == "180 met a-oak"
   expect outcome(luff, "{starts}; haul 17.9") == "179 hauled"
   expect outcome(luff, "{starts}; haul 18") == "180 hauled"
-  expect outcome(luff, "{starts}; haul 18.1") == "180 a-oak"
+  expect outcome(luff, "{starts}; haul 18.1") == "180 fell short a-oak"
   expect outcome("log horse", "at horse: 3") == "endless"
   expect outcome("log horse", "at horse: 3; haul 1000") == "10000 hauled"
 }
@@ -44,29 +46,29 @@ test "a meeting cuts an overrun short, and is named only if it does" {
   (luff, starts) = ("log a, a oak a horse", "at a: 2; at oak: 20; at horse: 6")
   expect outcome(luff, "{starts}; haul 17.5; overrun 1.4") == "539/3 overran"
   expect outcome(luff, "{starts}; haul 17.5; overrun 1.5") == "180 overran"
-  expect outcome(luff, "{starts}; haul 17.5; overrun 1.6") == "180 overran a-oak"
-  expect outcome(luff, "{starts}; haul 18; overrun {each("0.1", "1000")}") == "180 overran a-oak"
-  expect outcome(luff, "{starts}; haul 18.1; overrun 1.5") == "180 a-oak"
+  expect outcome(luff, "{starts}; haul 17.5; overrun 1.6") == "180 ran out a-oak"
+  expect outcome(luff, "{starts}; haul 18; overrun {each("0.1", "1000")}") == "180 ran out a-oak"
+  expect outcome(luff, "{starts}; haul 18.1; overrun 1.5") == "180 fell short a-oak"
 }
 
 test "the log can meet something too, and the travel is exact" {
-  expect outcome("log oak horse", "at oak: 9; at horse: -1000") == "90 log-oak"
+  expect outcome("log oak horse", "at oak: 9; at horse: -1000") == "90 met log-oak"
   expect outcome(
     "log a stump a, a b, oak b horse",
     "at stump: -1; at a: 1; at b: 2; at oak: 3; at horse: 4",
-  ) == "15 log-a"
+  ) == "15 met log-a"
   expect outcome("log a, a oak b, oak a b horse", "at a: 1; at b: 1.1; at oak: 3; at horse: 0")
-    == "1/2 a-b"
+    == "1/2 met a-b"
 }
 
 test "pairs that meet at once are named once each, in the order of their first strands" {
   starts = "at a: 1; at oak: 5; at elm: 5; at horse: 2"
-  expect outcome("log a, oak a elm a oak a horse", starts) == "40 a-oak a-elm"
-  expect outcome("log a, elm a oak a elm a horse", starts) == "40 a-elm a-oak"
+  expect outcome("log a, oak a elm a oak a horse", starts) == "40 met a-oak a-elm"
+  expect outcome("log a, elm a oak a elm a horse", starts) == "40 met a-elm a-oak"
 }
 
 test "things that no strand joins pass each other" {
-  expect outcome("log a, oak a horse", "at a: 1; at oak: 5; at horse: 2") == "40 a-oak"
+  expect outcome("log a, oak a horse", "at a: 1; at oak: 5; at horse: 2") == "40 met a-oak"
 }
 
 test "the first strand that starts wrongly is refused, before a block that slides" {
@@ -81,7 +83,21 @@ test "the first strand that starts wrongly is refused, before a block that slide
 
 // The rest compare the pull with a slow model, which tries it out. It stands every body where it
 // would be once the log has gone `top` / `bottom` tenths of a meter, and measures each strand.
-data Trial { rig: Rig, starts: List<Distance>, rates: List<(Int, Int)> }
+data Trial {
+  rig: Rig,
+  starts: List<Distance>,
+  target: Target?,
+  rates: List<(Int, Int)>,
+  horse_heading: Side,
+}
+
+fn Trial.of(balanced: Balanced) -> Trial {
+  rig = balanced.proposal.rig
+  Distances { starts, target } = rig.distances else panic("it has distances")
+  rates =
+    List.filled_by(starts.size, body => rate_of(balanced.proposal, body) else panic("it slides"))
+  Trial { rig, starts, target, rates, horse_heading: balanced.horse_heading() }
+}
 
 // The unit is the same for all the bodies, and is the last item.
 fn Trial.places_at(self, top: Int, bottom: Int) -> (List<Int>, Int) {
@@ -117,54 +133,79 @@ fn Trial.meetings_at(self, top: Int, bottom: Int) -> List<Pair> {
   meetings
 }
 
-// Returns the kind of ending, having checked the pull against the model.
-fn compare(balanced: Balanced) -> Text {
-  rig = balanced.proposal.rig
-  Distances { starts, target } = rig.distances else panic("it has distances")
-  (haul, overrun) = (target?.haul, target?.overrun)
-  pull = Pull.of(balanced) catch :free_to_slide(_) { return "slides" }
-  rates =
-    List.filled_by(starts.size, body => rate_of(balanced.proposal, body) else panic("it slides"))
-  trial = Trial { rig, starts, rates }
-  (travel, meetings) = match pull else panic("it has distances") {
-    :endless => {
-      expect haul is none and trial.meetings_at(1_000_000_000, 1) == []
-      return "endless"
-    }
-    :hauled(travel) => (travel, List<Pair>())
-    :stopped(travel, meetings) | :overran(travel, meetings) => (travel, meetings)
-  }
+// Where a pull ends: the log has gone `top` / `bottom` tenths of a meter, and these pairs meet.
+data Stop { top: Int, bottom: Int, met: List<Pair> }
 
+// Expects each body to travel at its own rate, and nothing to meet on the way.
+fn Trial.follow(self, travel: Travel) -> Stop {
   moves = travel.moves.map(moved => moved.to_int() else panic("it's too far"))
   (top, bottom) = (moves[log], travel.parts.to_int() else panic("it's too fine"))
   expect top > 0 and bottom > 0
-  for body, (ahead, per) in rates { expect moves[body] * per == top * ahead }
-  for sevenths in 0..7 { expect trial.meetings_at(top * sevenths, bottom * 7) == [] }
+  for body, (ahead, per) in @rates { expect moves[body] * per == top * ahead }
+  for sevenths in 0..7 { expect @meetings_at(top * sevenths, bottom * 7) == [] }
+  Stop { top, bottom, met: @meetings_at(top, bottom) }
+}
 
-  met = trial.meetings_at(top, bottom)
-  if pull is some(:hauled(_)) {
-    expect haul is some(wanted) and top == wanted * bottom and overrun is none
-    return if met.is_empty() { "hauled" } else { "just hauled" }
-  }
+// Returns how far the horse walks once the log has made its haul, and the unit of that.
+fn Trial.walk_after(self, haul: Haul, stop: Stop) -> (Int, Int) {
+  (at_mark, unit) = @places_at(haul * stop.bottom, stop.bottom)
+  (at_end, _) = @places_at(stop.top, stop.bottom)
+  ((at_end[horse] - at_mark[horse]) * @horse_heading.sign(), unit)
+}
 
-  if pull is some(:overran(_, _)) {
-    (some(wanted), some(allowed)) = (haul, overrun) else panic("it has a haul and an overrun")
-    (at_mark, unit) = trial.places_at(wanted * bottom, bottom)
-    (at_end, _) = trial.places_at(top, bottom)
-    walked_on = (at_end[horse] - at_mark[horse]) * balanced.horse_heading().sign()
-    expect 0 <= walked_on <= allowed * unit
-    if walked_on == allowed * unit {
-      expect meetings == []
-      return if met.is_empty() { "overran" } else { "just overran" }
+fn Stop.expect_meetings(self, meetings: [Pair]) { expect meetings == @met and not @met.is_empty() }
+
+// Each of these checks one kind of ending, and returns a name for the case that it found.
+fn Trial.check_endless(self) -> Text {
+  expect @target is none and @meetings_at(1_000_000_000, 1) == []
+  "endless"
+}
+
+fn Trial.check_met(self, stop: Stop, meetings: [Pair]) -> Text {
+  expect @target is none
+  stop.expect_meetings(meetings)
+  if meetings.size > 1 { "several meet" } else { "meet" }
+}
+
+fn Trial.check_fell_short(self, stop: Stop, meetings: [Pair], haul: Haul) -> Text {
+  expect @target?.haul == haul and stop.top < haul * stop.bottom
+  stop.expect_meetings(meetings)
+  if meetings.size > 1 { "several meet" } else { "short" }
+}
+
+fn Trial.check_hauled(self, stop: Stop) -> Text {
+  expect @target is some(Target { haul, overrun: none }) and stop.top == haul * stop.bottom
+  if stop.met.is_empty() { "hauled" } else { "just hauled" }
+}
+
+fn Trial.check_overran(self, stop: Stop, haul: Haul) -> Text {
+  (walked, unit) = @walk_after(haul, stop)
+  expect @target?.haul == haul and @target?.overrun is some(overrun) and walked == overrun * unit
+  if stop.met.is_empty() { "overran" } else { "just overran" }
+}
+
+fn Trial.check_ran_out(self, stop: Stop, meetings: [Pair], haul: Haul, overrun: Overrun) -> Text {
+  (walked, unit) = @walk_after(haul, stop)
+  expect @target == Target { haul, overrun } and 0 <= walked < overrun * unit
+  stop.expect_meetings(meetings)
+  if walked == 0 { "no room to overrun" } else { "overrun cut short" }
+}
+
+// Returns the kind of ending, having checked the pull against the model.
+fn compare(balanced: Balanced) -> Text {
+  pull = Pull.of(balanced) catch :free_to_slide(_) { return "slides" }
+  trial = Trial.of(balanced)
+  match pull?.ending else panic("it has distances") {
+    :endless => trial.check_endless()
+    :met(travel, meetings) => trial.check_met(trial.follow(travel), meetings)
+    :fell_short(travel, meetings, haul) =>
+      trial.check_fell_short(trial.follow(travel), meetings, haul)
+    :hauled(travel) => trial.check_hauled(trial.follow(travel))
+    :overran(travel, haul) => trial.check_overran(trial.follow(travel), haul)
+    :ran_out(travel, meetings, haul, overrun) => {
+      trial.check_ran_out(trial.follow(travel), meetings, haul, overrun)
     }
-
-    expect meetings == met and not met.is_empty()
-    return if walked_on == 0 { "no room to overrun" } else { "overrun cut short" }
   }
-
-  expect meetings == met and not met.is_empty()
-  if haul is some(wanted) { expect top < wanted * bottom }
-  if met.size > 1 { "several meet" } else if haul is none { "meet" } else { "short" }
 }
 
 test "agrees with the model, for every kind of ending" {

@@ -1,5 +1,6 @@
 import ./motion { motion_of }
-import ./rig { horse, log }
+import ./pull { Ending, Pair, Travel }
+import ./rig { Distance, Rig, Target, horse, log }
 import ./samples { paced, random_balanced, random_paced, rig_of }
 import ./solver
 
@@ -80,7 +81,76 @@ test "what's left of an overrun is never shown as nothing" {
     .contains("The rig runs out while the horse still has 0.1 m to walk.")
 }
 
+// The rest is a plain model of the lines that distances add. It goes by the travel and the file's
+// target, and not by the kind of ending that the pull says it has.
 fn as_meters(tenths: Int) -> Text { "{tenths / 10}.{tenths % 10} m" }
+
+// A Travel in Ints.
+data Moved { moves: List<Int>, parts: Int }
+
+fn Moved.of(travel: Travel) -> Moved {
+  Moved {
+    moves: travel.moves.map(moved => moved.to_int() else panic("it's too far")),
+    parts: travel.parts.to_int() else panic("it's too fine"),
+  }
+}
+
+fn Moved.travel_lines(self, rig: Rig) -> List<Text> {
+  blocks = List.filled_by(@moves.size, body => body).filter(body => rig.bodies[body].kind == :block)
+  ([log] + blocks + [horse]).map(body => {
+    (name, moved) = (rig.bodies[body].name, @moves[body])
+    if moved == 0 { return "{name}: stands still" }
+    "{name}: {as_meters(moved.abs() / @parts)} {if moved > 0 { "ahead" } else { "back" }}"
+  })
+}
+
+// What's said of the haul and the overrun, around the lines that name the meetings.
+fn Moved.ending_lines(self, target: Target?, meeting_lines: List<Text>) -> List<Text> {
+  haul = target?.haul else return meeting_lines
+  past = @moves[log] - haul * @parts
+  if past < 0 {
+    return meeting_lines + ["The log is still {as_meters((-past).ceil_div(@parts))} short."]
+  }
+
+  var lines: List<Text> = ["The log makes its haul in one pull."]
+  overrun = target?.overrun else return lines
+  lines.push("The overrun takes the log {as_meters(past / @parts)} past its mark.")
+
+  // The horse's walk to the mark, and its overrun, less the walk that it gets.
+  (walk, unit) = (@moves[horse].abs(), @moves[log] * @parts)
+  left = walk * haul * @parts + overrun * unit - walk * @moves[log]
+  if left <= 0 { return lines }
+  lines
+    + meeting_lines
+    + ["The rig runs out while the horse still has {as_meters(left.ceil_div(unit))} to walk."]
+}
+
+fn expected_pull(rig: Rig, target: Target?, ending: Ending) -> List<Text> {
+  (travel, meetings) = match ending {
+    :endless => return ["Nothing in the rig ends the pull."]
+    :hauled(travel) | :overran(travel, _) => (travel, List<Pair>())
+    :met(travel, meetings) | :fell_short(travel, meetings, _) | :ran_out(travel, meetings, _, _) =>
+      (travel, meetings)
+  }
+
+  meeting_lines = meetings.map(pair => {
+    "The pull ends when {rig.bodies[pair.back].name} meets {rig.bodies[pair.front].name}."
+  })
+
+  moved = Moved.of(travel)
+  moved.travel_lines(rig) + moved.ending_lines(target, meeting_lines)
+}
+
+fn expected_lengths(rig: Rig, starts: [Distance]) -> List<Text> {
+  rig.ropes.map(rope => {
+    stops = rope.route.map(stop => starts[stop])
+    strands = List.filled_by(
+      stops.size - 1,
+      at => max(stops[at], stops[at + 1]) - min(stops[at], stops[at + 1]),
+    )
+    "{rope.name}: {as_meters(strands.sum())}"
+  })
+}
 
 test "distances only add two sections, which show the pull and the ropes' lengths" (seed: u64) {
   plain = random_balanced(seed)
@@ -88,66 +158,15 @@ test "distances only add two sections, which show the pull and the ropes' length
   rig = balanced.proposal.rig
   distances = rig.distances else panic("it has distances")
   pull = Pull.of(balanced) catch :free_to_slide(_) { return }
+  ending = pull?.ending else panic("it has distances")
 
-  var added = "One pull\n"
-  if pull is some(:hauled(travel) | :overran(travel, _) | :stopped(travel, _)) {
-    moves = travel.moves.map(moved => moved.to_int() else panic("it's too far"))
-    parts = travel.parts.to_int() else panic("it's too fine")
-    blocks =
-      List.filled_by(moves.size, body => body).filter(body => rig.bodies[body].kind == :block)
-    for body in [log] + blocks + [horse] {
-      way =
-        "{as_meters(moves[body].abs() / parts)} {if moves[body] > 0 { "ahead" } else { "back" }}"
-      added.add(
-        "  {rig.bodies[body].name}: {if moves[body] == 0 { "stands still" } else { way }}\n"
-      )
-    }
+  added = """
+    One pull
+      {expected_pull(rig, distances.target, ending).join("\n  ")}
 
-    if pull is not some(:stopped(_, _)) {
-      added.add("  The log makes its haul in one pull.\n")
-      if distances.target?.overrun is not none and distances.target?.haul is some(haul) {
-        past = as_meters((moves[log] - haul * parts) / parts)
-        added.add("  The overrun takes the log {past} past its mark.\n")
-      }
-    }
+    Length of each rope, without knots or turns
+      {expected_lengths(rig, distances.starts).join("\n  ")}
+    """
 
-    if pull is some(:overran(_, meetings) | :stopped(_, meetings)) {
-      for pair in meetings {
-        (back, front) = (rig.bodies[pair.back].name, rig.bodies[pair.front].name)
-        added.add("  The pull ends when {back} meets {front}.\n")
-      }
-    }
-
-    if pull is some(:overran(_, _))
-        and distances.target?.haul is some(haul)
-        and distances.target?.overrun is some(overrun) {
-      // The horse's walk to the mark, and its overrun, less the walk that it gets.
-      (walk, unit) = (moves[horse].abs(), moves[log] * parts)
-      left = walk * haul * parts + overrun * unit - walk * moves[log]
-      if left > 0 {
-        figure = as_meters(left.ceil_div(unit))
-        added.add("  The rig runs out while the horse still has {figure} to walk.\n")
-      }
-    }
-
-    if pull is some(:stopped(_, _)) and distances.target?.haul is some(haul) {
-      added.add(
-        "  The log is still {as_meters((haul * parts - moves[log]).ceil_div(parts))} short.\n"
-      )
-    }
-  } else {
-    added.add("  Nothing in the rig ends the pull.\n")
-  }
-
-  added.add("\nLength of each rope, without knots or turns\n")
-  for rope in rig.ropes {
-    stops = rope.route.map(stop => distances.starts[stop])
-    strands = List.filled_by(
-      stops.size - 1,
-      at => max(stops[at], stops[at + 1]) - min(stops[at], stops[at + 1]),
-    )
-    added.add("  {rope.name}: {as_meters(strands.sum())}\n")
-  }
-
-  expect summarize(balanced, pull) == summarize(plain).replace("P is the", "{added}\nP is the")
+  expect summarize(balanced, pull) == summarize(plain).replace("P is the", "{added}\n\nP is the")
 }

@@ -59,6 +59,12 @@ pub spec fn starts_rightly(answer: Answer, starts: [Distance]) -> Bool {
   }
 }
 
+// A strand starts wrongly, or the ropes don't set every body's travel.
+pub spec fn has_no_pull(answer: Answer, starts: [Distance]) -> Bool {
+  not starts_rightly(answer, starts)
+    or any body in 0..answer.rig.bodies.size { is_loose(answer, body) }
+}
+
 // The log goes ahead and no anchor shifts. All the way, every rope keeps its length, and no
 // strand's ends pass each other.
 pub spec fn Travel.is_possible(self, rig: Rig, starts: [Distance]) -> Bool {
@@ -127,35 +133,46 @@ pub spec fn Travel.is_true(self, answer: Answer, starts: [Distance]) -> Bool {
   @is_possible(answer.rig, starts) and are_only_moves(answer, values(@moves))
 }
 
-pub spec fn Pull.is_true(self, answer: Answer, distances: Distances) -> Bool {
-  starts = distances.starts
+pub spec fn Ending.is_true(self, answer: Answer, distances: Distances) -> Bool {
+  (starts, target) = (distances.starts, distances.target)
   match self {
-    :hauled(travel) => {
-      travel.is_true(answer, starts)
-        and distances.target is some(Target { haul, overrun: none })
-        and travel.move_of(log) == haul * travel.parts.value()
-    }
-    :overran(travel, meetings) => {
-      some(Target { haul, overrun: some(overrun) }) = distances.target else return false
-      left = travel.overrun_left(haul, overrun)
-      travel.is_true(answer, starts)
-        and travel.move_of(log) >= haul * travel.parts.value()
-        and left >= 0
-        and if left == 0 {
-          meetings.size == 0
-        } else {
-          travel.is_stopped_by(meetings, answer.rig.ropes, starts)
-        }
-    }
-    :stopped(travel, meetings) => {
-      travel.is_true(answer, starts)
-        and (if distances.target?.haul is some(haul) {
-          travel.move_of(log) < haul * travel.parts.value()
-        })
+    :endless => target is none and nothing_closes(answer, starts)
+    :met(travel, meetings) => {
+      target is none
+        and travel.is_true(answer, starts)
         and travel.is_stopped_by(meetings, answer.rig.ropes, starts)
     }
-    :endless => distances.target is none and nothing_closes(answer, starts)
+    :fell_short(travel, meetings, haul) => {
+      target?.haul == haul
+        and travel.is_true(answer, starts)
+        and travel.move_of(log) < haul * travel.parts.value()
+        and travel.is_stopped_by(meetings, answer.rig.ropes, starts)
+    }
+    :hauled(travel) => {
+      target is some(Target { haul, overrun: none })
+        and travel.is_true(answer, starts)
+        and travel.move_of(log) == haul * travel.parts.value()
+    }
+    :overran(travel, haul) => {
+      overrun = target?.overrun else return false
+      target?.haul == haul
+        and travel.is_true(answer, starts)
+        and travel.move_of(log) >= haul * travel.parts.value()
+        and travel.overrun_left(haul, overrun) == 0
+    }
+    :ran_out(travel, meetings, haul, overrun) => {
+      target == Target { haul, overrun }
+        and travel.is_true(answer, starts)
+        and travel.move_of(log) >= haul * travel.parts.value()
+        and travel.overrun_left(haul, overrun) > 0
+        and travel.is_stopped_by(meetings, answer.rig.ropes, starts)
+    }
   }
+}
+
+pub spec fn Pull.is_true(self, answer: Answer, distances: Distances) -> Bool {
+  @ending.is_true(answer, distances)
+    and @rope_lengths == answer.rig.ropes.map(rope => length_at_start(rope.route, distances.starts))
 }
 
 // Each body goes the same way as in `other`, and at least as far.
@@ -173,28 +190,33 @@ pub proof fn overrun_does_no_harm(
   starts: List<Distance>,
   haul: Haul,
   overrun: Overrun,
-  plain: Pull,
-  longer: Pull,
+  plain: Ending,
+  longer: Ending,
 ) {
   require plain.is_true(answer, Distances { starts, target: Target { haul, overrun: none } })
   require longer.is_true(answer, Distances { starts, target: Target { haul, overrun } })
   claim match plain {
-    :hauled(before) => longer is :overran(after, _) and after.goes_as_far_as(before)
-    :stopped(before, met) => {
-      longer is :stopped(after, meetings)
+    :hauled(before) => {
+      longer is :overran(after, _) | :ran_out(after, _, _, _) and after.goes_as_far_as(before)
+    }
+    :fell_short(before, met, _) => {
+      longer is :fell_short(after, meetings, _)
         and after.goes_as_far_as(before)
         and before.goes_as_far_as(after)
         and every pair: Pair { meetings.has(pair) == met.has(pair) }
     }
-    :overran(_, _) | :endless => false
+    :endless | :met(_, _) | :overran(_, _) | :ran_out(_, _, _, _) => false
   }
 
-  if plain is :hauled(before) | :stopped(before, _)
-      and longer is :overran(after, _) | :stopped(after, _) {
+  if plain is :hauled(before) | :fell_short(before, _, _)
+      and longer is :overran(after, _) | :ran_out(after, _, _, _) | :fell_short(after, _, _) {
     compare_travels(answer, starts, before, after, haul)
     compare_travels(answer, starts, after, before, haul)
-    if plain is :stopped(_, met) { none_passes_meeting(answer, starts, before, met[0], after) }
-    if longer is :stopped(_, meetings) {
+    if plain is :fell_short(_, met, _) {
+      none_passes_meeting(answer, starts, before, met[0], after)
+    }
+
+    if longer is :fell_short(_, meetings, _) {
       none_passes_meeting(answer, starts, after, meetings[0], before)
     }
   }

@@ -2,8 +2,8 @@
 import big { Integer }
 import ./balance { Balanced }
 import ./fraction { Fraction }
-import ./pull { Pair, Pull, Travel, rope_length }
-import ./rig { Distances, Rig, Side, Target, horse, log }
+import ./pull { Ending, Pair, Pull, Travel }
+import ./rig { Haul, Rig, Side, horse, log }
 
 pub data Section { heading: Text, lines: List<Text> }
 
@@ -109,30 +109,27 @@ fn meeting_lines(rig: Rig, meetings: [Pair]) -> List<Text> {
   })
 }
 
-fn pull_lines(rig: Rig, distances: Distances, pull: Pull) -> List<Text> {
-  match pull {
+fn overrun_lines(travel: Travel, haul: Haul) -> List<Text> {
+  [haul_made, "The overrun takes the log {meters(travel.past_mark(haul))} past its mark."]
+}
+
+fn pull_lines(rig: Rig, ending: Ending) -> List<Text> {
+  match ending {
     :endless => ["Nothing in the rig ends the pull."]
-    :hauled(travel) => travel_lines(rig, travel) + [haul_made]
-    :overran(travel, meetings) => {
-      some(Target { haul, overrun: some(overrun) }) =
-        distances.target else panic("the rig has a haul and an overrun")
-      var lines = travel_lines(rig, travel)
-        + [haul_made, "The overrun takes the log {meters(travel.past_mark(haul))} past its mark."]
+    :met(travel, meetings) => travel_lines(rig, travel) + meeting_lines(rig, meetings)
+    :fell_short(travel, meetings, haul) => {
+      travel_lines(rig, travel)
         + meeting_lines(rig, meetings)
-      if not meetings.is_empty() {
-        left = meters(travel.unwalked(haul, overrun))
-        lines.push("The rig runs out while the horse still has {left} to walk.")
-      }
-
-      lines
+        + ["The log is still {meters(travel.shortfall(haul))} short."]
     }
-    :stopped(travel, meetings) => {
-      var lines = travel_lines(rig, travel) + meeting_lines(rig, meetings)
-      if distances.target?.haul is some(haul) {
-        lines.push("The log is still {meters(travel.shortfall(haul))} short.")
-      }
-
-      lines
+    :hauled(travel) => travel_lines(rig, travel) + [haul_made]
+    :overran(travel, haul) => travel_lines(rig, travel) + overrun_lines(travel, haul)
+    :ran_out(travel, meetings, haul, overrun) => {
+      left = meters(travel.unwalked(haul, overrun))
+      travel_lines(rig, travel)
+        + overrun_lines(travel, haul)
+        + meeting_lines(rig, meetings)
+        + ["The rig runs out while the horse still has {left} to walk."]
     }
   }
 }
@@ -140,14 +137,12 @@ fn pull_lines(rig: Rig, distances: Distances, pull: Pull) -> List<Text> {
 // `pull` has to be this rig's. A rig that has no distances has none, and gets no sections.
 pub fn pull_sections(rig: Rig, pull: Pull?) -> List<Section> {
   shown = pull else return []
-  distances = rig.distances else panic("a pull comes from distances")
-  lengths = rig.ropes.map(rope => {
-    length = Integer.from_int(rope_length(rope.route, distances.starts))
-    "{inline_name(rope.name)}: {meters(length)}"
+  lengths = List.filled_by(rig.ropes.size, rope => {
+    "{inline_name(rig.ropes[rope].name)}: {meters(Integer.from_int(shown.rope_lengths[rope]))}"
   })
 
   [
-    Section { heading: "One pull", lines: pull_lines(rig, distances, shown) },
+    Section { heading: "One pull", lines: pull_lines(rig, shown.ending) },
     Section { heading: "Length of each rope, without knots or turns", lines: lengths },
   ]
 }
