@@ -60,8 +60,8 @@ fn Page.finish(take self, title: Str) -> Text {
   "{above.xml()}{notice.text()}</svg>\n"
 }
 
-// `grid` has to be a layout of this rig, and `pull` its pull.
-pub fn draw_sheet(balanced: Balanced, take grid: Grid, pull: Pull? = none) -> Text {
+// `grid` has to be a layout of this rig, and `pull` what `Pull.of` gives for it.
+pub fn draw_sheet(balanced: Balanced, take grid: Grid, pull: Pull?) -> Text {
   claim result.contains(">{wording.notice}</text>")
 
   title = balanced.proposal.rig.title

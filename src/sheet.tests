@@ -288,13 +288,13 @@ fn expect_notice(svg: Str) {
 test "the sheet shows the rig that was solved" (seed: u64, is_searched: Bool) {
   balanced = random_balanced(seed)
   grid = arrange(balanced.proposal, effort: if is_searched { 2_000_000 } else { 0 })
-  expect_true_sheet(balanced, draw_sheet(balanced, grid))
+  expect_true_sheet(balanced, draw_sheet(balanced, grid, pull: none))
 }
 
 test "a large compound rig gets a true sheet too" (seed: u64, is_searched: Bool) {
   balanced = random_compound(seed)
   grid = arrange(balanced.proposal, effort: if is_searched { 2_000_000 } else { 0 })
-  expect_true_sheet(balanced, draw_sheet(balanced, grid))
+  expect_true_sheet(balanced, draw_sheet(balanced, grid, pull: none))
 }
 
 // Expects the sheet to end with the same lines as the text summary.
@@ -361,7 +361,7 @@ test "the sheets that are read back include each kind of walk and of sum" {
   var seen = Set<Text>()
   for seed in 0..150 {
     balanced = random_balanced(u64(seed))
-    svg = draw_sheet(balanced, arrange(balanced.proposal, effort: 0))
+    svg = draw_sheet(balanced, arrange(balanced.proposal, effort: 0), pull: none)
     expect_true_sheet(balanced, svg)
     for part in ["same way", "opposite way", "/2 m", "/3 m", " × ", " + ", "/2 P ("] {
       if svg.contains(part) { seen.add(part) }
@@ -373,7 +373,7 @@ test "the sheets that are read back include each kind of walk and of sum" {
 
 test "the heading gives the advantage and the horse's walk" {
   balanced = solved("log oak a, log a horse")
-  svg = draw_sheet(balanced, arrange(balanced.proposal))
+  svg = draw_sheet(balanced, arrange(balanced.proposal), pull: none)
   expect svg.contains(">Advantage 3 : 1<")
   expect svg.contains(">For each meter the log moves, the horse walks 3 m the opposite way.<")
   expect svg.contains(">← walks 3 m<")
@@ -383,7 +383,7 @@ test "the heading gives the advantage and the horse's walk" {
 
 test "the notes show how each block balances" {
   balanced = solved("log a, a oak a horse")
-  expect draw_sheet(balanced, arrange(balanced.proposal))
+  expect draw_sheet(balanced, arrange(balanced.proposal), pull: none)
     .contains(">a: 3 P (r1) behind = 3 × 1 P (r2) ahead<")
 }
 

@@ -8,7 +8,8 @@ fn section(heading: Str, lines: [Text]) -> Text {
   "\n{heading}\n  {lines.join("\n  ")}\n"
 }
 
-pub fn summarize(balanced: Balanced, pull: Pull? = none) -> Text {
+// `pull` has to be what `Pull.of` gives for this rig.
+pub fn summarize(balanced: Balanced, pull: Pull?) -> Text {
   claim result.contains("This sheet assumes parallel ropes and no friction.")
   claim result.contains("It gives no safe working load.")
 

@@ -1,11 +1,12 @@
 import ./motion { motion_of }
 import ./pull { Ending, Pair, Travel }
 import ./rig { Distance, Rig, Target, horse, log }
-import ./samples { paced, random_balanced, random_paced, rig_of }
-import ./solver
+import ./samples { paced, random_balanced, random_paced, solved }
+
+fn summary_of(balanced: Balanced) -> Text { summarize(balanced, Pull.of(balanced)) }
 
 test "lists the blocks from the log forward, with the pulls on each" {
-  expect summarize(solver.solve(rig_of("b oak a, log a, oak a b horse"))) == """
+  expect summary_of(solved("b oak a, log a, oak a b horse")) == """
     Pulley rigging
     Advantage 4 : 1
     For each meter the log moves, the horse walks 4 m the opposite way.
@@ -29,12 +30,12 @@ test "lists the blocks from the log forward, with the pulls on each" {
 }
 
 test "leaves out the sections that are empty" {
-  text = summarize(solver.solve(rig_of("log horse")))
+  text = summary_of(solved("log horse"))
   expect not text.contains("anchor") and not text.contains("block")
 }
 
 test "a fractional advantage is a ratio of whole numbers" {
-  text = summarize(solver.solve(rig_of("log a stump, a horse")))
+  text = summary_of(solved("log a stump, a horse"))
   expect text.contains(
     "Advantage 1 : 2\nFor each meter the log moves, the horse walks 1/2 m the same"
   )
@@ -42,7 +43,7 @@ test "a fractional advantage is a ratio of whole numbers" {
 
 test "gives each rope and anchor its own number, and the walk that the ropes call for" (seed: u64) {
   balanced = random_balanced(seed)
-  lines = summarize(balanced).lines().map(line => "{line}")
+  lines = summary_of(balanced).lines().map(line => "{line}")
   rig = balanced.proposal.rig
   for index, rope in rig.ropes {
     expect lines.has("  {rope.name}: {balanced.tension(index)} P")
@@ -62,7 +63,7 @@ test "gives each rope and anchor its own number, and the walk that the ropes cal
 test "travel is rounded toward zero, and the shortfall up" {
   balanced =
     paced("log a, a oak b, oak a b horse", "at a: 1; at b: 1.1; at oak: 3; at horse: -0.5; haul 1")
-  expect summarize(balanced, Pull.of(balanced)).contains("""
+  expect summary_of(balanced).contains("""
     One pull
       log: 0.0 m ahead
       a: 0.0 m ahead
@@ -77,8 +78,7 @@ test "what's left of an overrun is never shown as nothing" {
   // The horse has 0.05 m of room after the haul.
   balanced =
     paced("log a stump, a horse", "at stump: -1; at a: 1; at horse: 2; haul 1.9; overrun 0.1")
-  expect summarize(balanced, Pull.of(balanced))
-    .contains("The rig runs out while the horse still has 0.1 m to walk.")
+  expect summary_of(balanced).contains("The rig runs out while the horse still has 0.1 m to walk.")
 }
 
 // The rest is a plain model of the lines that distances add. It goes by the travel and the file's
@@ -168,5 +168,5 @@ test "distances only add two sections, which show the pull and the ropes' length
       {expected_lengths(rig, distances.starts).join("\n  ")}
     """
 
-  expect summarize(balanced, pull) == summarize(plain).replace("P is the", "{added}\n\nP is the")
+  expect summarize(balanced, pull) == summary_of(plain).replace("P is the", "{added}\n\nP is the")
 }
