@@ -40,12 +40,12 @@ fn pulls_both_ways(rope: Rope, block: Size) -> Bool {
 
 // Returns what each rope's tension depends on, with the lowest free rope first.
 fn terms_by_rope(solutions: Solutions) -> List<List<Term>> {
-  claim result.size == solutions.rope_count
+  claim result.size == solutions.unknown_count
   claim every rope, terms in result {
     every term in terms { solutions.depends_on(rope, term.free_rope) }
   }
 
-  var terms = List.filled(solutions.rope_count, List<Term>())
+  var terms = List.filled(solutions.unknown_count, List<Term>())
   for free_rope in solutions.free.keys().sorted() {
     tensions = solutions.free[free_rope]
     is_negated = tensions[free_rope].negative
@@ -65,9 +65,9 @@ fn terms_by_rope(solutions: Solutions) -> List<List<Term>> {
 // share. So a tension's first term decides whether it falls short. Always choosing the lowest rope
 // is Bland's rule, without which the loop might not end.
 fn find_fault(edit solutions: Solutions, fixed_starts: [Side?]) -> Fault? {
-  proved require solutions.rope_count == fixed_starts.size
+  proved require solutions.unknown_count == fixed_starts.size
   claim never panics except ["deep recursion"]
-  claim solutions.rope_count == fixed_starts.size
+  claim solutions.unknown_count == fixed_starts.size
   claim if result is some(fault) { fault.fits(fixed_starts.size) }
 
   ropes = List.filled_by(fixed_starts.size, rope => Size(rope))
@@ -111,7 +111,7 @@ fn Fault.refusal(self, rig: Rig, equation: Equation, horse_rope: Size) -> Refusa
 // One rope too many leaves every load unknown from there to the log. So we name a block at which a
 // known load meets unknown ones, and the last of those in the file, as the likeliest to be extra.
 fn unknown_share(rig: Rig, solved: Solutions, horse_rope: Size) -> Refusal? {
-  proved require rig.is_well_formed() and solved.rope_count == rig.ropes.size
+  proved require rig.is_well_formed() and solved.unknown_count == rig.ropes.size
   claim never panics
 
   terms = terms_by_rope(solved)
@@ -153,7 +153,7 @@ pub fn explain(
   horse_rope: Size,
 ) -> Refusal {
   proved require rig.is_well_formed() and are_block_equations(equations, rig, fixed_starts)
-  proved require fixed_starts.size == rig.ropes.size == solved.rope_count
+  proved require fixed_starts.size == rig.ropes.size == solved.unknown_count
   claim never panics except [no_fault_found, "deep recursion"]
 
   if equations.first_where(equation => is_one_sided(equation, fixed_starts)) is some(equation) {

@@ -1,14 +1,14 @@
 // Works out how far each body moves along with the log, from the ropes' lengths.
 //
-// Each rope gives one equation in the bodies' moves, as each block gives one in the ropes'
-// tensions. So the same elimination solves them, with a body wherever it speaks of a rope.
+// The unknowns are the bodies' moves. Each rope gives one equation in them, and so does each
+// anchor.
 part proofs/gearing
 
 import big { Integer }
 import ./balance {
   Answer, Balanced, Movement, Proposal, is_balanced, move_of, strand_count, stretch,
 }
-import ./elimination { Solutions, Tensions, Terms, as_row, as_vector, meets, tension_of }
+import ./elimination { Solution, Solutions, Terms, as_row, as_vector, meets, value_of }
 import ./linear { dot, entry }
 import ./refusal { Refusal }
 import ./rig { Kind, log }
@@ -73,7 +73,7 @@ fn move_equations(proposal: Proposal) -> List<Terms> {
 }
 
 fn solve_moves(equations: [Terms], body_count: Size) -> Solutions {
-  claim result.rope_count == body_count and result.solves(rows_of(equations, body_count))
+  claim result.unknown_count == body_count and result.solves(rows_of(equations, body_count))
 
   var solutions = Solutions(body_count)
   for equation in equations { solutions.narrow(equation, log) }

@@ -7,7 +7,7 @@ import ./balance {
   is_steady, strand_count,
 }
 import ./blame
-import ./elimination { Solutions, Tensions, as_row, as_vector, meets, tension_of }
+import ./elimination { Solution, Solutions, as_row, as_vector, meets, value_of }
 import ./equations {
   Equation, are_block_equations, block_equations, fixed_start, guessed_start, is_fixed_start,
   may_start, net_count, side_at,
@@ -36,7 +36,7 @@ fn fixed_starts_of(rig: Rig) -> List<Side?> {
 
 fn solve_equations(equations: [Equation], rope_count: Size, horse_rope: Size) -> Solutions {
   claim terminates
-  claim result.rope_count == rope_count and result.solves(rows_of(equations, rope_count))
+  claim result.unknown_count == rope_count and result.solves(rows_of(equations, rope_count))
 
   var solutions = Solutions(rope_count)
   for equation in equations { solutions.narrow(equation.net_strands, horse_rope) }
@@ -46,7 +46,7 @@ fn solve_equations(equations: [Equation], rope_count: Size, horse_rope: Size) ->
 
 // Reads each rope's direction off the sign of its tension. Returns none if a rope would be slack,
 // or would have to run the other way from its fixed start.
-fn as_taut(found: Tensions, is_mirrored: Bool, fixed_starts: [Side?]) -> Taut? {
+fn as_taut(found: Solution, is_mirrored: Bool, fixed_starts: [Side?]) -> Taut? {
   claim (result is not none) == can_be_taut(found, is_mirrored, fixed_starts)
   claim if result is some(taut) {
     taut.follows(found, is_mirrored, fixed_starts, fixed_starts.size)

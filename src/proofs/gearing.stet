@@ -30,8 +30,8 @@ spec fn are_move_equations(equations: [Terms], answer: Answer) -> Bool {
 spec fn is_solved(answer: Answer, equations: [Terms], solutions: Solutions) -> Bool {
   is_balanced(answer)
     and are_move_equations(equations, answer)
-    and solutions.rope_count == answer.rig.bodies.size
-    and solutions.solves(rows_of(equations, solutions.rope_count))
+    and solutions.unknown_count == answer.rig.bodies.size
+    and solutions.solves(rows_of(equations, solutions.unknown_count))
 }
 
 proof fn stay_row_is_move(
@@ -81,15 +81,15 @@ proof fn other_way_is_loose(
   equations: [Terms],
   solutions: Solutions,
   mover: Size,
-  way: Tensions,
+  way: Solution,
   body: Size,
 ) {
   require is_solved(answer, equations, solutions), solutions.free.has(log), mover != log
   require solutions.free.get(mover) is some(found) and identical(found, way)
-  require tension_of(way, body) != 0, body < solutions.rope_count
+  require value_of(way, body) != 0, body < solutions.unknown_count
   claim is_loose(answer, body)
 
-  movement = Movement { moves: as_vector(way, solutions.rope_count) }
+  movement = Movement { moves: as_vector(way, solutions.unknown_count) }
   meeting_is_allowed(answer, equations, movement.moves)
 }
 
@@ -97,17 +97,17 @@ proof fn only_way_is_only_moves(
   answer: Answer,
   equations: [Terms],
   solutions: Solutions,
-  way: Tensions,
+  way: Solution,
   sign: Int,
   moves: [Int],
 ) {
   require is_solved(answer, equations, solutions), every mover, _ in solutions.free { mover == log }
   require solutions.free.get(log) is some(found) and identical(found, way)
-  require moves.size == solutions.rope_count, move_of(moves, log) > 0, sign == 1 or sign == -1
-  require every body in 0..moves.size { entry(moves, body) == sign * tension_of(way, body) }
+  require moves.size == solutions.unknown_count, move_of(moves, log) > 0, sign == 1 or sign == -1
+  require every body in 0..moves.size { entry(moves, body) == sign * value_of(way, body) }
   claim are_only_moves(answer, moves)
 
-  size = solutions.rope_count
+  size = solutions.unknown_count
   rows = rows_of(equations, size)
   prove every row in rows { dot(row, moves, size) == 0 } by {
     linear.dot_of_multiple(row, moves, 1, as_vector(way, size), sign, size)

@@ -16,15 +16,15 @@ spec fn is_solved(
   rig.is_well_formed()
     and are_fixed_starts(rig, fixed_starts)
     and are_block_equations(equations, rig, fixed_starts)
-    and solutions.rope_count == rig.ropes.size
+    and solutions.unknown_count == rig.ropes.size
     and solutions.solves(rows_of(equations, rig.ropes.size))
 }
 
-spec fn oriented(way: Tensions, is_mirrored: Bool, rope: Int) -> Int {
-  if is_mirrored { -tension_of(way, rope) } else { tension_of(way, rope) }
+spec fn oriented(way: Solution, is_mirrored: Bool, rope: Int) -> Int {
+  if is_mirrored { -value_of(way, rope) } else { value_of(way, rope) }
 }
 
-spec fn can_be_taut(way: Tensions, is_mirrored: Bool, fixed_starts: [Side?]) -> Bool {
+spec fn can_be_taut(way: Solution, is_mirrored: Bool, fixed_starts: [Side?]) -> Bool {
   every rope, fixed in fixed_starts {
     oriented(way, is_mirrored, rope) > 0 or (oriented(way, is_mirrored, rope) < 0 and fixed is none)
   }
@@ -33,7 +33,7 @@ spec fn can_be_taut(way: Tensions, is_mirrored: Bool, fixed_starts: [Side?]) -> 
 // Its first `count` ropes have the tensions of `way`, with each sign turned into a direction.
 spec fn Taut.follows(
   self,
-  way: Tensions,
+  way: Solution,
   is_mirrored: Bool,
   fixed_starts: [Side?],
   count: Int,
@@ -123,11 +123,11 @@ proof fn way_is_multiple(
   equations: [Equation],
   solutions: Solutions,
   own: Size,
-  way: Tensions,
+  way: Solution,
 ) {
   require is_solved(answer.rig, fixed_starts, equations, solutions), is_only_balance(answer)
   require solutions.free.get(own) is some(found) and identical(found, way)
-  claim every rope in 0..answer.rig.ropes.size { tension_of(way, rope) != 0 }
+  claim every rope in 0..answer.rig.ropes.size { value_of(way, rope) != 0 }
   claim can_be_taut(way, false, fixed_starts) or can_be_taut(way, true, fixed_starts)
 
   size = answer.rig.ropes.size
@@ -183,7 +183,7 @@ proof fn single_balance_is_found(
       solutions.free.value_at(0),
     )
     if solutions.free.size > 1 {
-      prove tension_of(solutions.free.value_at(1), solutions.free.key_at(1)) != 0
+      prove value_of(solutions.free.value_at(1), solutions.free.key_at(1)) != 0
     }
   }
 }
@@ -222,11 +222,11 @@ proof fn balance_is_taut_way(
   } by {
     in_proportion(
       entry(vector, rope),
-      tension_of(way, rope),
+      value_of(way, rope),
       theirs,
-      tension_of(way, log_rope),
+      value_of(way, log_rope),
       entry(vector, own),
-      tension_of(way, own),
+      value_of(way, own),
     )
     same_sign(entry(vector, rope), ours, oriented(way, is_mirrored, rope), theirs)
   }
