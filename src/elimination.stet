@@ -34,6 +34,10 @@ pub spec fn as_row(equation: Terms, size: Size) -> [Int] {
   range_list(0, size).map(unknown => equation.get(Size(unknown)) else 0)
 }
 
+pub spec fn rows_of(equations: [Terms], size: Size) -> [List<Int>] {
+  equations.map(equation => as_row(equation, size))
+}
+
 // Each unknown that's still free has its own way to meet the equations: a solution in which it
 // isn't 0, and every other free unknown is.
 pub type Solutions { pub readonly unknown_count: Size, pub readonly free: Map<Size, Solution> }
@@ -247,6 +251,16 @@ pub fn Solutions.narrow(edit self, equation: Terms, last: Size) {
       residual_is_dot(equation, solution, @unknown_count)
     }
   }
+}
+
+// Solves all the equations. `last` stays free unless they make it 0.
+pub fn Solutions.of(equations: [Terms], unknown_count: Size, last: Size) -> Solutions {
+  claim terminates
+  claim result.unknown_count == unknown_count and result.solves(rows_of(equations, unknown_count))
+
+  var solutions = Solutions(unknown_count)
+  for equation in equations { solutions.narrow(equation, last) }
+  solutions
 }
 
 // Describes the same solutions with `freed` as a free unknown, in place of one that it depends on.

@@ -8,7 +8,7 @@ import big { Integer }
 import ./balance {
   Answer, Balanced, Movement, Proposal, is_balanced, move_of, strand_count, stretch,
 }
-import ./elimination { Solution, Solutions, Terms, as_row, as_vector, meets, value_of }
+import ./elimination { Solution, Solutions, Terms, as_row, as_vector, meets, rows_of, value_of }
 import ./linear { dot, entry }
 import ./refusal { Refusal }
 import ./rig { Kind, log }
@@ -72,14 +72,6 @@ fn move_equations(proposal: Proposal) -> List<Terms> {
     + proposal.rig.ropes.map(rope => slack_terms(proposal, rope.route))
 }
 
-fn solve_moves(equations: [Terms], body_count: Size) -> Solutions {
-  claim result.unknown_count == body_count and result.solves(rows_of(equations, body_count))
-
-  var solutions = Solutions(body_count)
-  for equation in equations { solutions.narrow(equation, log) }
-  solutions
-}
-
 // Returns how far ahead each body moves, in some unit, while the log moves ahead. Fails if a block
 // could move while the log stands still.
 pub fn steps_of(balanced: Balanced) -> List<Integer> {
@@ -92,7 +84,7 @@ pub fn steps_of(balanced: Balanced) -> List<Integer> {
 
   bodies = balanced.proposal.rig.bodies
   equations = move_equations(balanced.proposal)
-  solutions = solve_moves(equations, bodies.size)
+  solutions = Solutions.of(equations, bodies.size, last: log)
   with_log = solutions.free.get(log) else panic("a rig that's solved isn't locked")
 
   // Only a block can be loose, since the log's travel sets the horse's.

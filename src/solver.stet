@@ -7,7 +7,7 @@ import ./balance {
   is_steady, strand_count,
 }
 import ./blame
-import ./elimination { Solution, Solutions, as_row, as_vector, meets, value_of }
+import ./elimination { Solution, Solutions, as_row, as_vector, meets, rows_of, value_of }
 import ./equations {
   Equation, are_block_equations, block_equations, fixed_start, guessed_start, is_fixed_start,
   may_start, net_count, side_at,
@@ -32,16 +32,6 @@ fn fixed_starts_of(rig: Rig) -> List<Side?> {
   var fixed_starts = List<Side?>()
   for rope in rig.ropes { fixed_starts.push(fixed_start(rig, rope)) }
   fixed_starts
-}
-
-fn solve_equations(equations: [Equation], rope_count: Size, horse_rope: Size) -> Solutions {
-  claim terminates
-  claim result.unknown_count == rope_count and result.solves(rows_of(equations, rope_count))
-
-  var solutions = Solutions(rope_count)
-  for equation in equations { solutions.narrow(equation.net_strands, horse_rope) }
-
-  solutions
 }
 
 // Reads each rope's direction off the sign of its tension. Returns none if a rope would be slack,
@@ -160,7 +150,8 @@ pub fn solve(rig: Rig) -> Balanced {
 
   equations = block_equations(rig, fixed_starts)
   horse_rope = rig.ropes.find_where(rope => rope.route.has(horse)) else panic("no horse")
-  solutions = solve_equations(equations, rig.ropes.size, horse_rope)
+  terms = equations.map(equation => equation.net_strands)
+  solutions = Solutions.of(terms, rig.ropes.size, last: horse_rope)
   proof single_balance_is_found(rig, fixed_starts, equations, solutions)
   taut = only_taut_solution(rig, fixed_starts, solutions)
     else fail blame.explain(rig, fixed_starts, equations, solutions, horse_rope)

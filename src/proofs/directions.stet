@@ -184,8 +184,8 @@ spec fn signed(answer: Answer, fixed_starts: [Side?], tensions: [Int]) -> [Int] 
   })
 }
 
-spec fn rows_of(equations: [Equation], rope_count: Size) -> [List<Int>] {
-  equations.map(equation => as_row(equation.net_strands, rope_count))
+spec fn block_rows(equations: [Equation], rope_count: Size) -> [List<Int>] {
+  rows_of(equations.map(equation => equation.net_strands), rope_count)
 }
 
 // Tensions cancel on every block just if, with those signs, they meet the equations.
@@ -202,12 +202,12 @@ proof fn canceling_is_meeting(
   }
 
   claim answer.cancels(tensions)
-    == meets(vector, rows_of(equations, answer.rig.ropes.size), answer.rig.ropes.size)
+    == meets(vector, block_rows(equations, answer.rig.ropes.size), answer.rig.ropes.size)
 
   size = answer.rig.ropes.size
   prove every at, equation in equations {
     dot(answer.net_strands(equation.block), tensions, size)
-      == dot(rows_of(equations, size)[at], vector, size)
+      == dot(block_rows(equations, size)[at], vector, size)
   } by {
     row = as_row(equation.net_strands, size)
     prove every index, rope in answer.rig.ropes {
@@ -236,7 +236,7 @@ proof fn balancing_is_meeting(answer: Answer, fixed_starts: [Side?], equations: 
   claim is_balanced(answer)
     == (starts_rightly(answer)
       and reaches_log(answer.rig)
-      and meets(signed(answer, fixed_starts, answer.tensions), rows_of(equations, size), size))
+      and meets(signed(answer, fixed_starts, answer.tensions), block_rows(equations, size), size))
 
   canceling_is_meeting(
     answer,

@@ -1,10 +1,6 @@
 // Why the solutions of the bodies' equations are just the moves that the ropes allow.
 part of gearing
 
-spec fn rows_of(equations: [Terms], size: Size) -> [List<Int>] {
-  equations.map(equation => as_row(equation, size))
-}
-
 spec fn are_stay_terms(terms: Terms, kind: Kind, body: Int) -> Bool {
   every other: Size {
     (terms.get(other) else 0) == if other == body and kind is :anchor(_) { 1 } else { 0 }

@@ -17,7 +17,7 @@ spec fn is_solved(
     and are_fixed_starts(rig, fixed_starts)
     and are_block_equations(equations, rig, fixed_starts)
     and solutions.unknown_count == rig.ropes.size
-    and solutions.solves(rows_of(equations, rig.ropes.size))
+    and solutions.solves(block_rows(equations, rig.ropes.size))
 }
 
 spec fn oriented(way: Solution, is_mirrored: Bool, rope: Int) -> Int {
@@ -107,7 +107,7 @@ proof fn balance_is_solution(
 
   spec size = answer.rig.ropes.size
   claim is_taut_and_reeved(answer) and reaches_log(answer.rig) and size > 0
-  claim meets(signed(answer, fixed_starts, answer.tensions), rows_of(equations, size), size)
+  claim meets(signed(answer, fixed_starts, answer.tensions), block_rows(equations, size), size)
   claim every rope, fixed in fixed_starts {
     fixed is none or answer.start(rope) == guessed_start(fixed_starts, rope)
   }
@@ -208,7 +208,7 @@ proof fn balance_is_taut_way(
   balance_is_solution(answer, fixed_starts, equations, solutions)
   (own, way) = (solutions.free.key_at(0), solutions.free.value_at(0))
   vector = signed(answer, fixed_starts, answer.tensions)
-  elimination.is_multiple_of_way(solutions, rows_of(equations, size), vector, own, way)
+  elimination.is_multiple_of_way(solutions, block_rows(equations, size), vector, own, way)
 
   is_mirrored = not taut.follows(way, false, fixed_starts, size)
   prove taut.follows(way, is_mirrored, fixed_starts, size)
@@ -278,7 +278,7 @@ proof fn found_balance_is_only(
   sign = if taut.follows(way, false, fixed_starts, size) { 1 } else { -1 }
   vector = signed(answer, fixed_starts, answer.tensions)
 
-  prove every row in rows_of(equations, size) { dot(row, vector, size) == 0 } by {
+  prove every row in block_rows(equations, size) { dot(row, vector, size) == 0 } by {
     linear.dot_of_multiple(row, vector, 1, as_vector(way, size), sign, size)
   }
 
