@@ -19,13 +19,13 @@ spec fn Fault.fits(self, rope_count: Int) -> Bool {
   @ropes.size > 0 and every rope in @ropes { rope < rope_count }
 }
 
-fn is_one_sided(equation: Equation, fixed_starts: [Side?]) -> Bool {
-  proved require every rope, _ in equation.net_strands { rope < fixed_starts.size }
+fn is_one_sided(equation: Equation, fixed_directions: [Side?]) -> Bool {
+  proved require every rope, _ in equation.net_strands { rope < fixed_directions.size }
   claim never panics
 
   nets = equation.net_strands
   if nets.size <= 1 { return nets.size == 1 }
-  nets.all((rope, _) => fixed_starts[rope] is not none)
+  nets.all((rope, _) => fixed_directions[rope] is not none)
     and (nets.all((_, net) => net > 0) or nets.all((_, net) => net < 0))
 }
 
@@ -64,13 +64,13 @@ fn terms_by_rope(solutions: Solutions) -> List<List<Term>> {
 // own share, which is far less than that of the rope before it, and each free rope carries just its
 // share. So a tension's first term decides whether it falls short. Always choosing the lowest rope
 // is Bland's rule, without which the loop might not end.
-fn find_fault(edit solutions: Solutions, fixed_starts: [Side?]) -> Fault? {
-  proved require solutions.unknown_count == fixed_starts.size
+fn find_fault(edit solutions: Solutions, fixed_directions: [Side?]) -> Fault? {
+  proved require solutions.unknown_count == fixed_directions.size
   claim never panics except ["deep recursion"]
-  claim solutions.unknown_count == fixed_starts.size
-  claim if result is some(fault) { fault.fits(fixed_starts.size) }
+  claim solutions.unknown_count == fixed_directions.size
+  claim if result is some(fault) { fault.fits(fixed_directions.size) }
 
-  ropes = List.filled_by(fixed_starts.size, rope => Size(rope))
+  ropes = List.filled_by(fixed_directions.size, rope => Size(rope))
   loop {
     terms = terms_by_rope(solutions)
     slack = ropes.filter(rope => terms[rope].is_empty())
@@ -78,10 +78,12 @@ fn find_fault(edit solutions: Solutions, fixed_starts: [Side?]) -> Fault? {
 
     short = try ropes.first_where(rope => {
       lead = terms[rope][0]
-      fixed_starts[rope] is not none and (lead.free_rope > rope or not lead.rises)
+      fixed_directions[rope] is not none and (lead.free_rope > rope or not lead.rises)
     })
 
-    helper = terms[short].first_where(term => term.rises or fixed_starts[term.free_rope] is none)
+    helper = terms[short].first_where(
+      term => term.rises or fixed_directions[term.free_rope] is none
+    )
       else return Fault {
         kind: :pushing,
         ropes: [short] + terms[short].map(term => term.free_rope),
@@ -147,16 +149,16 @@ pub fn no_fault_found() -> never {
 // `solved` has the solutions of all the equations.
 pub fn explain(
   rig: Rig,
-  fixed_starts: [Side?],
+  fixed_directions: [Side?],
   equations: [Equation],
   solved: Solutions,
   horse_rope: Size,
 ) -> Refusal {
-  proved require rig.is_well_formed() and are_block_equations(equations, rig, fixed_starts)
-  proved require fixed_starts.size == rig.ropes.size == solved.unknown_count
+  proved require rig.is_well_formed() and are_block_equations(equations, rig, fixed_directions)
+  proved require fixed_directions.size == rig.ropes.size == solved.unknown_count
   claim never panics except [no_fault_found, "deep recursion"]
 
-  if equations.first_where(equation => is_one_sided(equation, fixed_starts)) is some(equation) {
+  if equations.first_where(equation => is_one_sided(equation, fixed_directions)) is some(equation) {
     // The equation has each rope's net pull, which hides a strand that the rope's others outweigh.
     is_held = rig.ropes.any(rope => pulls_both_ways(rope, equation.block))
     block = rig.bodies[equation.block].name
@@ -166,7 +168,7 @@ pub fn explain(
   var solutions = Solutions(rig.ropes.size)
   for equation in equations {
     solutions.narrow(equation.net_strands, horse_rope)
-    if find_fault(edit solutions, fixed_starts) is some(fault) {
+    if find_fault(edit solutions, fixed_directions) is some(fault) {
       return fault.refusal(rig, equation, horse_rope)
     }
   }

@@ -2,7 +2,7 @@
 part of balance
 
 // The side on which a rope leaves its tied end. That settles the way that each of its strands runs.
-pub spec fn Answer.start(self, rope: Int) -> Side {
+pub spec fn Answer.direction(self, rope: Int) -> Side {
   if not 0 <= rope < @rig.ropes.size { return :ahead }
   route = @rig.ropes[rope].route
   if route.size >= 2 and entry(@places, route[1]) < entry(@places, route[0]) {
@@ -15,7 +15,7 @@ pub spec fn Answer.start(self, rope: Int) -> Side {
 // Each rope runs the same way in both, and has the same tension apart from the unit.
 pub spec fn is_same_balance(a: Answer, b: Answer) -> Bool {
   every rope in 0..a.rig.ropes.size {
-    a.start(rope) == b.start(rope)
+    a.direction(rope) == b.direction(rope)
       and entry(a.tensions, rope) * entry(b.tensions, 0)
         == entry(b.tensions, rope) * entry(a.tensions, 0)
   }

@@ -9,8 +9,8 @@ import ./balance {
 import ./blame
 import ./elimination { Solution, Solutions, as_row, as_vector, meets, rows_of, value_of }
 import ./equations {
-  Equation, are_block_equations, block_equations, fixed_start, guessed_start, is_fixed_start,
-  may_start, net_count, side_at,
+  Equation, are_block_equations, block_equations, fixed_direction, guessed_direction,
+  is_fixed_direction, may_run, net_count, side_at,
 }
 import ./linear { Matrix, Vector, dot, entry }
 import ./ordering
@@ -18,37 +18,37 @@ import ./refusal { Refusal }
 import ./rig { Rig, Rope, Side, horse, log, strand_side }
 
 // The tension in each rope, and the side on which it leaves its tied end.
-data Taut { tensions: List<Integer>, starts: List<Side> }
+data Taut { tensions: List<Integer>, directions: List<Side> }
 
-fn fixed_starts_of(rig: Rig) -> List<Side?> {
+fn fixed_directions_of(rig: Rig) -> List<Side?> {
   proved require rig.is_well_formed()
-  claim if succeeds { are_fixed_starts(rig, result) }
+  claim if succeeds { are_fixed_directions(rig, result) }
   claim if fails {
     any rope in rig.ropes {
-      not may_start(rig, rope, :ahead) and not may_start(rig, rope, :behind)
+      not may_run(rig, rope, :ahead) and not may_run(rig, rope, :behind)
     }
   }
 
-  var fixed_starts = List<Side?>()
-  for rope in rig.ropes { fixed_starts.push(fixed_start(rig, rope)) }
-  fixed_starts
+  var fixed_directions = List<Side?>()
+  for rope in rig.ropes { fixed_directions.push(fixed_direction(rig, rope)) }
+  fixed_directions
 }
 
 // Reads each rope's direction off the sign of its tension. Returns none if a rope would be slack,
-// or would have to run the other way from its fixed start.
-fn as_taut(found: Solution, is_mirrored: Bool, fixed_starts: [Side?]) -> Taut? {
-  claim (result is not none) == can_be_taut(found, is_mirrored, fixed_starts)
+// or would have to run the other way from its fixed direction.
+fn as_taut(found: Solution, is_mirrored: Bool, fixed_directions: [Side?]) -> Taut? {
+  claim (result is not none) == can_be_taut(found, is_mirrored, fixed_directions)
   claim if result is some(taut) {
-    taut.follows(found, is_mirrored, fixed_starts, fixed_starts.size)
+    taut.follows(found, is_mirrored, fixed_directions, fixed_directions.size)
   }
 
-  var taut = Taut { tensions: [], starts: [] }
-  for rope, fixed in fixed_starts {
+  var taut = Taut { tensions: [], directions: [] }
+  for rope, fixed in fixed_directions {
     tension = try found.get(rope)
     is_reversed = tension.negative != is_mirrored
     if tension.is_zero() or (is_reversed and fixed is not none) { return none }
     taut.tensions.push(tension.abs())
-    taut.starts.push(fixed else if is_reversed { Side.behind } else { Side.ahead })
+    taut.directions.push(fixed else if is_reversed { Side.behind } else { Side.ahead })
   }
 
   taut
@@ -56,10 +56,10 @@ fn as_taut(found: Solution, is_mirrored: Bool, fixed_starts: [Side?]) -> Taut? {
 
 // Returns none unless there's just one solution, apart from its scale, and it pulls the log with
 // every rope taut.
-fn only_taut_solution(rig: Rig, fixed_starts: [Side?], solutions: Solutions) -> Taut? {
-  proved require rig.is_well_formed() and are_fixed_starts(rig, fixed_starts)
-  claim (result is not none) == has_taut_way(rig, fixed_starts, solutions)
-  claim if result is some(taut) { taut.is_only_way(rig, fixed_starts, solutions) }
+fn only_taut_solution(rig: Rig, fixed_directions: [Side?], solutions: Solutions) -> Taut? {
+  proved require rig.is_well_formed() and are_fixed_directions(rig, fixed_directions)
+  claim (result is not none) == has_taut_way(rig, fixed_directions, solutions)
+  claim if result is some(taut) { taut.is_only_way(rig, fixed_directions, solutions) }
 
   if solutions.free.size != 1 { return none }
   found = solutions.free.value_at(0)
@@ -67,12 +67,12 @@ fn only_taut_solution(rig: Rig, fixed_starts: [Side?], solutions: Solutions) -> 
   // The equations hold with every sign reversed too, so go by a rope whose direction is known.
   log_rope = try rig.ropes.find_where(rope => rope.route.has(log))
   is_mirrored = (try found.get(log_rope)).negative
-  as_taut(found, is_mirrored, fixed_starts)
+  as_taut(found, is_mirrored, fixed_directions)
 }
 
 // For each body, those that a strand on it leads back to.
-fn bodies_behind(rig: Rig, starts: [Side]) -> List<List<Size>> {
-  proved require rig.is_well_formed() and starts.size == rig.ropes.size
+fn bodies_behind(rig: Rig, directions: [Side]) -> List<List<Size>> {
+  proved require rig.is_well_formed() and directions.size == rig.ropes.size
   claim result.size == rig.bodies.size
   claim every others in result {
     every other in others { other < rig.bodies.size }
@@ -80,7 +80,7 @@ fn bodies_behind(rig: Rig, starts: [Side]) -> List<List<Size>> {
 
   claim every places: Vector {
     ordering.is_in_order(places.entries, result)
-      == suits_ropes(places.entries, rig, starts, rig.ropes.size)
+      == suits_ropes(places.entries, rig, directions, rig.ropes.size)
   }
 
   var behind = List.filled(rig.bodies.size, List<Size>())
@@ -88,12 +88,12 @@ fn bodies_behind(rig: Rig, starts: [Side]) -> List<List<Size>> {
     for at in 1..rope.route.size {
       invariant every places: Vector {
         ordering.is_in_order(places.entries, behind)
-          == (suits_ropes(places.entries, rig, starts, index)
-            and alternates(places.entries, rope.route, starts[index], at))
+          == (suits_ropes(places.entries, rig, directions, index)
+            and alternates(places.entries, rope.route, directions[index], at))
       }
 
       (from, to) = (rope.route[at - 1], rope.route[at])
-      (front, back) = if side_at(starts[index], at) == :ahead { (from, to) } else { (to, from) }
+      (front, back) = if side_at(directions[index], at) == :ahead { (from, to) } else { (to, from) }
       behind[front].push(back)
     }
   }
@@ -102,21 +102,21 @@ fn bodies_behind(rig: Rig, starts: [Side]) -> List<List<Size>> {
 }
 
 // Gives each body a place, so that every strand runs the way that it pulls.
-fn order_bodies(rig: Rig, starts: [Side]) -> List<Int> {
-  proved require rig.is_well_formed() and starts.size == rig.ropes.size
+fn order_bodies(rig: Rig, directions: [Side]) -> List<Int> {
+  proved require rig.is_well_formed() and directions.size == rig.ropes.size
   claim terminates
   claim if succeeds {
-    result.size == rig.bodies.size and suits_ropes(result, rig, starts, rig.ropes.size)
+    result.size == rig.bodies.size and suits_ropes(result, rig, directions, rig.ropes.size)
   }
 
   claim every places: Vector {
-    if suits_ropes(places.entries, rig, starts, rig.ropes.size) { succeeds }
+    if suits_ropes(places.entries, rig, directions, rig.ropes.size) { succeeds }
   }
 
   // Starting from the blocks keeps those that don't depend on each other in their listed order.
   var bodies = List.filled_by(rig.bodies.size, body => Size(body))
   bodies.sort_by(body => rig.bodies[body].kind != :block)
-  behind = bodies_behind(rig, starts)
+  behind = bodies_behind(rig, directions)
   places = ordering.places_for(behind, bodies) catch cycle {
     // Only a block has strands on both sides, so a cycle has nothing else in it.
     fail Refusal.no_place(rig.bodies[cycle.body].name, rig.bodies[cycle.other].name)
@@ -143,23 +143,23 @@ pub fn solve(rig: Rig) -> Balanced {
   claim never panics except [blame.no_fault_found, "deep recursion"]
   claim before blame.no_fault_found() { not has_single_balance(rig) }
 
-  fixed_starts = fixed_starts_of(rig) catch refusal {
+  fixed_directions = fixed_directions_of(rig) catch refusal {
     proof wrong_side_cannot_balance(rig)
     fail refusal
   }
 
-  equations = block_equations(rig, fixed_starts)
+  equations = block_equations(rig, fixed_directions)
   horse_rope = rig.ropes.find_where(rope => rope.route.has(horse)) else panic("no horse")
   terms = equations.map(equation => equation.net_strands)
   solutions = Solutions.of(terms, rig.ropes.size, last: horse_rope)
-  proof single_balance_is_found(rig, fixed_starts, equations, solutions)
-  taut = only_taut_solution(rig, fixed_starts, solutions)
-    else fail blame.explain(rig, fixed_starts, equations, solutions, horse_rope)
+  proof single_balance_is_found(rig, fixed_directions, equations, solutions)
+  taut = only_taut_solution(rig, fixed_directions, solutions)
+    else fail blame.explain(rig, fixed_directions, equations, solutions, horse_rope)
 
-  proof balance_suits_ropes(rig, fixed_starts, equations, solutions, taut)
+  proof balance_suits_ropes(rig, fixed_directions, equations, solutions, taut)
   spec found = taut
-  proposal = Proposal { rig, places: order_bodies(rig, taut.starts), tensions: taut.tensions }
-  proof found_balance_is_only(proposal.exact(), fixed_starts, equations, solutions, found)
+  proposal = Proposal { rig, places: order_bodies(rig, taut.directions), tensions: taut.tensions }
+  proof found_balance_is_only(proposal.exact(), fixed_directions, equations, solutions, found)
   proof balance.only_balance_can_move(proposal.exact())
   Balanced.check(proposal) else panic("the solver's answer doesn't balance")
 }

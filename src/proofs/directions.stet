@@ -1,66 +1,68 @@
-// Ties the equations, which go by the way that each rope starts, to a balance, which goes by where
-// the bodies stand.
+// Ties the equations, which go by each rope's direction, to a balance, which goes by where the
+// bodies stand.
 part of solver
 
-// The strands between the first `stops` stops run by turns toward `start` and away from it.
-spec fn alternates(places: [Int], route: [Size], start: Side, stops: Int) -> Bool {
+// The strands between the first `stops` stops run by turns toward `direction` and away from it.
+spec fn alternates(places: [Int], route: [Size], direction: Side, stops: Int) -> Bool {
   every at in 1..min(stops, route.size) {
     (from, to) = (entry(places, route[at - 1]), entry(places, route[at]))
-    if (at % 2 == 1) == (start == :ahead) { from < to } else { to < from }
+    if (at % 2 == 1) == (direction == :ahead) { from < to } else { to < from }
   }
 }
 
-spec fn runs_from(places: [Int], route: [Size], start: Side) -> Bool {
-  (every stop in route { stop < places.size }) and alternates(places, route, start, route.size)
+spec fn runs_from(places: [Int], route: [Size], direction: Side) -> Bool {
+  (every stop in route { stop < places.size }) and alternates(places, route, direction, route.size)
 }
 
 proof fn reeved_rope_alternates(answer: Answer, rope: Size) {
   require answer.rig.is_well_formed(), rope < answer.rig.ropes.size
   require is_reeved(answer.places, answer.rig.ropes[rope].route)
-  claim runs_from(answer.places, answer.rig.ropes[rope].route, answer.start(rope))
+  claim runs_from(answer.places, answer.rig.ropes[rope].route, answer.direction(rope))
 }
 
 proof fn net_count_is_net_strands(
   places: [Int],
   rope: Rope,
-  start: Side,
+  direction: Side,
   guess: Side,
   body: Int,
   strands: Int,
 ) {
-  require runs_from(places, rope.route, start), 0 <= strands < rope.route.size
+  require runs_from(places, rope.route, direction), 0 <= strands < rope.route.size
   claim strand_count(places, rope.route[..strands + 1], body, :ahead)
       - strand_count(places, rope.route[..strands + 1], body, :behind)
-    == if start == guess {
+    == if direction == guess {
       net_count(rope, guess, body, strands)
     } else {
       -net_count(rope, guess, body, strands)
     }
 
   if strands > 0 {
-    net_count_is_net_strands(places, rope, start, guess, body, strands - 1)
+    net_count_is_net_strands(places, rope, direction, guess, body, strands - 1)
   }
 }
 
-// Whether a rope that starts this way leaves `body` toward `side`, at one of its first stops.
-spec fn leaves_toward(rope: Rope, start: Side, body: Int, side: Side, stops: Int) -> Bool {
-  any at, stop in rope.route { at < stops and stop == body and side_at(start, at) == side }
+// Whether a rope with this direction leaves `body` toward `side`, at one of its first stops.
+spec fn leaves_toward(rope: Rope, direction: Side, body: Int, side: Side, stops: Int) -> Bool {
+  any at, stop in rope.route {
+    at < stops and stop == body and side_at(direction, at) == side
+  }
 }
 
 proof fn strands_come_from_stops(
   places: [Int],
   rope: Rope,
-  start: Side,
+  direction: Side,
   body: Int,
   side: Side,
   stops: Int,
 ) {
-  require runs_from(places, rope.route, start), 2 <= stops <= rope.route.size
+  require runs_from(places, rope.route, direction), 2 <= stops <= rope.route.size
   claim (strand_count(places, rope.route[..stops], body, side) > 0)
-    == leaves_toward(rope, start, body, side, stops)
+    == leaves_toward(rope, direction, body, side, stops)
 
   if stops > 2 {
-    strands_come_from_stops(places, rope, start, body, side, stops - 1)
+    strands_come_from_stops(places, rope, direction, body, side, stops - 1)
   }
 }
 
@@ -71,7 +73,7 @@ spec fn is_taut_and_reeved(answer: Answer) -> Bool {
     and answer.tensions.size == answer.rig.ropes.size
     and (every tension in answer.tensions { tension > 0 })
     and every index, rope in answer.rig.ropes {
-      runs_from(answer.places, rope.route, answer.start(index))
+      runs_from(answer.places, rope.route, answer.direction(index))
     }
 }
 
@@ -80,7 +82,7 @@ proof fn balance_is_taut_and_reeved(answer: Answer) {
   claim is_taut_and_reeved(answer)
 
   prove every index, rope in answer.rig.ropes {
-    runs_from(answer.places, rope.route, answer.start(index))
+    runs_from(answer.places, rope.route, answer.direction(index))
   } by {
     reeved_rope_alternates(answer, index)
   }
@@ -90,48 +92,55 @@ proof fn force_comes_from_stops(answer: Answer, body: Int, side: Side) {
   require is_taut_and_reeved(answer)
   claim answer.force(body, side) >= 0
   claim (answer.force(body, side) > 0) == any index, rope in answer.rig.ropes {
-    leaves_toward(rope, answer.start(index), body, side, rope.route.size)
+    leaves_toward(rope, answer.direction(index), body, side, rope.route.size)
   }
 
   prove every index, rope in answer.rig.ropes {
     (strand_count(answer.places, rope.route, body, side) > 0)
-      == leaves_toward(rope, answer.start(index), body, side, rope.route.size)
+      == leaves_toward(rope, answer.direction(index), body, side, rope.route.size)
   } by {
-    strands_come_from_stops(answer.places, rope, answer.start(index), body, side, rope.route.size)
+    strands_come_from_stops(
+      answer.places,
+      rope,
+      answer.direction(index),
+      body,
+      side,
+      rope.route.size,
+    )
   }
 }
 
-spec fn starts_rightly(answer: Answer) -> Bool {
-  every index, rope in answer.rig.ropes { may_start(answer.rig, rope, answer.start(index)) }
+spec fn has_right_directions(answer: Answer) -> Bool {
+  every index, rope in answer.rig.ropes { may_run(answer.rig, rope, answer.direction(index)) }
 }
 
 spec fn reaches_log(rig: Rig) -> Bool {
   any rope in rig.ropes { rope.route.has(log) }
 }
 
-proof fn balance_starts_rightly(answer: Answer) {
+proof fn balance_has_right_directions(answer: Answer) {
   require answer.rig.is_well_formed(), is_balanced(answer)
-  claim starts_rightly(answer) and reaches_log(answer.rig)
+  claim has_right_directions(answer) and reaches_log(answer.rig)
 
   balance_is_taut_and_reeved(answer)
   force_comes_from_stops(answer, log, :ahead)
   prove every index, rope in answer.rig.ropes {
-    may_start(answer.rig, rope, answer.start(index))
+    may_run(answer.rig, rope, answer.direction(index))
   } by {
     prove every at, stop in rope.route {
       if strand_side(answer.rig.bodies[stop].kind) is some(side) {
-        side == side_at(answer.start(index), at)
+        side == side_at(answer.direction(index), at)
       }
     } by {
-      side = side_at(answer.start(index), at)
+      side = side_at(answer.direction(index), at)
       force_comes_from_stops(answer, stop, side)
     }
   }
 }
 
 // The converse: the log, the horse and the anchors ask for no more than that.
-proof fn right_starts_balance(answer: Answer) {
-  require is_taut_and_reeved(answer), starts_rightly(answer), reaches_log(answer.rig)
+proof fn right_directions_balance(answer: Answer) {
+  require is_taut_and_reeved(answer), has_right_directions(answer), reaches_log(answer.rig)
   require answer.cancels(answer.tensions)
   claim is_balanced(answer)
 
@@ -143,7 +152,7 @@ proof fn right_starts_balance(answer: Answer) {
 }
 
 proof fn body_is_steady(answer: Answer, body: Size) {
-  require is_taut_and_reeved(answer), starts_rightly(answer), reaches_log(answer.rig)
+  require is_taut_and_reeved(answer), has_right_directions(answer), reaches_log(answer.rig)
   require answer.cancels(answer.tensions), body < answer.rig.bodies.size
   claim is_steady(
     answer.rig.bodies[body].kind,
@@ -164,11 +173,11 @@ proof fn body_is_steady(answer: Answer, body: Size) {
   }
 }
 
-// Turns the sign of each rope that starts the other way from the guess.
-spec fn signed(answer: Answer, fixed_starts: [Side?], tensions: [Int]) -> [Int] {
+// Turns the sign of each rope whose direction isn't the one that was guessed.
+spec fn signed(answer: Answer, fixed_directions: [Side?], tensions: [Int]) -> [Int] {
   claim every rope in 0..answer.rig.ropes.size {
     entry(result, rope)
-      == if answer.start(rope) == guessed_start(fixed_starts, rope) {
+      == if answer.direction(rope) == guessed_direction(fixed_directions, rope) {
         entry(tensions, rope)
       } else {
         -entry(tensions, rope)
@@ -176,7 +185,7 @@ spec fn signed(answer: Answer, fixed_starts: [Side?], tensions: [Int]) -> [Int] 
   }
 
   range_list(0, answer.rig.ropes.size).map(rope => {
-    if answer.start(rope) == guessed_start(fixed_starts, rope) {
+    if answer.direction(rope) == guessed_direction(fixed_directions, rope) {
       entry(tensions, rope)
     } else {
       -entry(tensions, rope)
@@ -191,14 +200,14 @@ spec fn block_rows(equations: [Equation], rope_count: Size) -> [List<Int>] {
 // Tensions cancel on every block just if, with those signs, they meet the equations.
 proof fn canceling_is_meeting(
   answer: Answer,
-  fixed_starts: [Side?],
+  fixed_directions: [Side?],
   equations: [Equation],
   tensions: [Int],
   vector: [Int],
 ) {
-  require is_taut_and_reeved(answer), are_block_equations(equations, answer.rig, fixed_starts)
+  require is_taut_and_reeved(answer), are_block_equations(equations, answer.rig, fixed_directions)
   require every rope in 0..answer.rig.ropes.size {
-    entry(vector, rope) == entry(signed(answer, fixed_starts, tensions), rope)
+    entry(vector, rope) == entry(signed(answer, fixed_directions, tensions), rope)
   }
 
   claim answer.cancels(tensions)
@@ -214,11 +223,11 @@ proof fn canceling_is_meeting(
       entry(answer.net_strands(equation.block), index) * entry(tensions, index)
         == entry(row, index) * entry(vector, index)
     } by {
-      guess = guessed_start(fixed_starts, index)
+      guess = guessed_direction(fixed_directions, index)
       net_count_is_net_strands(
         answer.places,
         rope,
-        answer.start(index),
+        answer.direction(index),
         guess,
         equation.block,
         rope.route.size - 1,
@@ -228,26 +237,32 @@ proof fn canceling_is_meeting(
   }
 }
 
-// The equations say all that there is to a balance, once each rope starts the right way.
-proof fn balancing_is_meeting(answer: Answer, fixed_starts: [Side?], equations: [Equation]) {
-  require is_taut_and_reeved(answer), are_block_equations(equations, answer.rig, fixed_starts)
+// The equations say all that there is to a balance, once each rope has a right direction.
+proof fn balancing_is_meeting(answer: Answer, fixed_directions: [Side?], equations: [Equation]) {
+  require is_taut_and_reeved(answer), are_block_equations(equations, answer.rig, fixed_directions)
 
   spec size = answer.rig.ropes.size
   claim is_balanced(answer)
-    == (starts_rightly(answer)
+    == (has_right_directions(answer)
       and reaches_log(answer.rig)
-      and meets(signed(answer, fixed_starts, answer.tensions), block_rows(equations, size), size))
+      and meets(
+        signed(answer, fixed_directions, answer.tensions),
+        block_rows(equations, size),
+        size,
+      ))
 
   canceling_is_meeting(
     answer,
-    fixed_starts,
+    fixed_directions,
     equations,
     answer.tensions,
-    signed(answer, fixed_starts, answer.tensions),
+    signed(answer, fixed_directions, answer.tensions),
   )
   if is_balanced(answer) {
-    balance_starts_rightly(answer)
-  } else if starts_rightly(answer) and reaches_log(answer.rig) and answer.cancels(answer.tensions) {
-    right_starts_balance(answer)
+    balance_has_right_directions(answer)
+  } else if has_right_directions(answer)
+      and reaches_log(answer.rig)
+      and answer.cancels(answer.tensions) {
+    right_directions_balance(answer)
   }
 }
