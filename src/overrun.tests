@@ -2,7 +2,7 @@
 import ./arrange { arrange }
 import ./pull { Pull }
 import ./rig { Distances, Haul, Overrun, Rig, Target }
-import ./samples { random_balanced, random_compound, random_paced }
+import ./samples { random_with_distances }
 import ./sheet { draw_sheet }
 import ./solver
 import ./summary { summarize }
@@ -69,14 +69,13 @@ test "an overrun shows nothing going less far, and changes only a pull that make
   haul: Haul,
   overrun: Overrun,
 ) {
-  balanced = if is_compound { random_compound(seed) } else { random_balanced(seed) }
-  _ = expect_no_harm(random_paced(balanced, seed).proposal.rig, haul, overrun)
+  _ = expect_no_harm(random_with_distances(seed, is_compound).proposal.rig, haul, overrun)
 }
 
 test "the same holds for each short haul, until the rig runs out of room" {
   var hauls_made = 0
   for seed in 0..20 {
-    rig = random_paced(random_balanced(u64(seed)), u64(seed)).proposal.rig
+    rig = random_with_distances(u64(seed)).proposal.rig
     for haul in 1..=30 {
       if not expect_no_harm(rig, haul, if haul % 2 == 0 { 1 } else { 10_000 }) { break }
       hauls_made += 1
@@ -122,14 +121,13 @@ test "a sheet says how much is left of an overrun just if a meeting cuts it shor
   haul: ShortHaul,
   overrun: Overrun,
 ) {
-  balanced = if is_compound { random_compound(seed) } else { random_balanced(seed) }
-  _ = expect_true_rest(random_paced(balanced, seed).proposal.rig, haul, overrun)
+  _ = expect_true_rest(random_with_distances(seed, is_compound).proposal.rig, haul, overrun)
 }
 
 test "that holds whether all, some or none of the overrun is left" {
   var shares = Set<Text>()
   for seed in 0..20 {
-    rig = random_paced(random_balanced(u64(seed)), u64(seed)).proposal.rig
+    rig = random_with_distances(u64(seed)).proposal.rig
     for haul in 1..=4 {
       for overrun in [Overrun(1), 7, 10_000] {
         left = expect_true_rest(rig, haul, overrun)

@@ -2,7 +2,7 @@ import random
 import ./fraction
 import ./motion { rate_of }
 import ./rig { Rig, Side }
-import ./samples { paced, random_balanced, random_compound, random_paced }
+import ./samples { paced, random_balanced, random_paced, random_with_distances }
 import ./solver
 
 // Gives the log's exact travel in tenths of a meter and the ending, or the refusal.
@@ -224,14 +224,13 @@ test "agrees with the model, for every kind of ending" {
 }
 
 test "agrees with the model on any rig" (seed: u64, is_compound: Bool) {
-  balanced = if is_compound { random_compound(seed) } else { random_balanced(seed) }
-  _ = compare(random_paced(balanced, seed))
+  _ = compare(random_with_distances(seed, is_compound))
 }
 
 test "a start that's moved is refused just if it spoils a strand, and the first is named" (
   seed: u64,
 ) {
-  var rng = random.new(seed), rig = copy random_paced(random_balanced(seed), seed).proposal.rig
+  var rng = random.new(seed), rig = copy random_with_distances(seed).proposal.rig
   edit distances = rig.distances else panic("it has distances")
   right = copy distances.starts
   distances.starts[1 + rng.below(right.size - 1)] = right[rng.below(right.size)]

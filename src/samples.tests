@@ -155,6 +155,11 @@ pub fn random_paced(balanced: Balanced, seed: u64) -> Balanced {
   solver.solve(rig) catch refusal { panic("{refusal.message()}") }
 }
 
+// Returns a rig with distances, which is small unless it's compound.
+pub fn random_with_distances(seed: u64, is_compound: Bool = false) -> Balanced {
+  random_paced(if is_compound { random_compound(seed) } else { random_balanced(seed) }, seed)
+}
+
 test "compound rigs are far larger than the others" {
   sizes = List.filled_by(20, seed => random_compound(u64(seed)).proposal.rig.bodies.size)
   expect sizes.count(size => size >= 12) >= 5

@@ -4,7 +4,7 @@ import ./figures { Figure }
 import ./motion { Motion, motion_of }
 import ./rig { Rig, Side, horse, log }
 import ./rig_file
-import ./samples { random_balanced, random_compound, random_paced, solved }
+import ./samples { random_balanced, random_compound, random_with_distances, solved }
 import ./solver
 import ./summary { summarize }
 
@@ -346,8 +346,7 @@ fn expect_true_starts(rig: Rig, svg: Str) {
 }
 
 test "a rig with distances gets a true sheet" (seed: u64, is_compound: Bool, is_searched: Bool) {
-  balanced =
-    random_paced(if is_compound { random_compound(seed) } else { random_balanced(seed) }, seed)
+  balanced = random_with_distances(seed, is_compound)
   pull = Pull.of(balanced) catch :free_to_slide(_) { return }
   grid = arrange(balanced.proposal, effort: if is_searched { 2_000_000 } else { 0 })
   svg = draw_sheet(balanced, grid, pull)
