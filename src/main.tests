@@ -4,6 +4,7 @@ import random
 import server/scenarios {
   CommandResult, main_host, read_file, read_file_bytes, run_command, write_file,
 }
+import ./outcomes { expect_refusal }
 import ./samples { random_routes, rig_text }
 
 const two_to_one = "title Two to one\nanchor oak\nrope main: oak > log > horse\n"
@@ -121,6 +122,19 @@ test "--out replaces any other file, such as a sheet or a rig with a mistake" wi
   })
 }
 
+test "a rig with a mistake isn't kept, and the sheet in its place isn't a rig" with scenarios {
+  with_tool(() => {
+    chain = "rope chain: log > horse\n"
+    write_file("old.rig", "ancher oak\nrope line: log > oak > horse\n")
+    expect run_command("-o old.rig", input: chain) == CommandResult {}
+    expect read_file("old.rig") == run_command("", input: chain).stdout
+
+    message = "a line begins with title, anchor, block, rope, at, haul or overrun, not '<svg'"
+    expect run_command("old.rig")
+      == CommandResult { exit_code: 2, stderr: "pulley: line 1: {message}\n" }
+  })
+}
+
 type Preamble = nothing | byte_order_mark | blank_lines | comments | long_comment | long_title
 data Damage { position: u16, new_byte: u8 }
 
@@ -181,6 +195,22 @@ test "--out keeps a file just if it reads as a rig, however it's reached" (
         == run_command(command).stdout
     }
   })
+}
+
+test "a rig with no single balance is refused, with the block or the rope at fault" with scenarios {
+  (file, message) = each(
+    (
+      "block ring\nrope first chain: log > ring\nrope second chain: log > ring\n"
+        + "rope trace: ring > horse\n",
+      "block 'ring' has no single balance: nothing sets how much rope 'second chain' carries",
+    ),
+    (
+      "anchor oak\nanchor elm\nrope line: log > oak > elm > horse\n",
+      "rope 'line' can't run from 'oak' to 'elm': turning back at each wheel, it would reach 'elm' "
+        + "from the wrong side",
+    ),
+  )
+  expect_refusal(file, message)
 }
 
 test "each failure has its message and exit code" with scenarios {

@@ -2,8 +2,8 @@
 import server/scenarios
 import ./outcomes { expect_refusal, expect_sheet }
 import ./tackles {
-  Tackle, chain, double_burton, luff, spanish_burton, strapped_lead, tackle_on_tackle,
-  two_to_one_on_luff,
+  Tackle, chain, double_burton, luff, rigged_backward, spanish_burton, strapped_lead,
+  tackle_on_tackle, two_to_one_on_luff,
 }
 
 // Checks the whole sheet, of which only the lines under "One pull" depend on the target.
@@ -188,6 +188,22 @@ test "what's left of an overrun is exact until it's rounded up" with scenarios {
   )
 }
 
+test "a rig can run out with less than a tenth of its overrun left" with scenarios {
+  expect_pull(
+    rigged_backward,
+    "haul 1.9; overrun 0.1",
+    """
+      log: 2.0 m ahead
+      runner: 1.0 m ahead
+      horse: 1.0 m ahead
+      The log makes its haul in one pull.
+      The overrun takes the log 0.1 m past its mark.
+      The pull ends when log meets runner.
+      The rig runs out while the horse still has 0.1 m to walk.
+      """,
+  )
+}
+
 test "a strand that starts the wrong way round is refused" with scenarios {
   expect_refusal(
     "{luff.rig}\nat runner: 21\nat big oak: 20\nat horse: 25",
@@ -211,8 +227,14 @@ test "a block that's free to slide is refused" with scenarios {
 }
 
 test "a rig that can't balance is refused for that, whatever its distances" with scenarios {
+  reason = "can't balance: it's pulled one way and nothing holds it back"
   expect_refusal(
     "anchor oak\nblock a\nrope main: oak > a > horse\nat oak: 1\nat a: 1\nat horse: 1",
-    "block 'a' can't balance: it's pulled one way and nothing holds it back",
+    "block 'a' {reason}",
+  )
+  expect_refusal(
+    "anchor big oak\nblock runner\nrope fall: runner > big oak > runner > horse\n"
+      + "at runner: 21\nat big oak: 20\nat horse: 6\n",
+    "block 'runner' {reason}",
   )
 }

@@ -1,7 +1,36 @@
 // How the real main reads a file's lines, and reports the mistakes in them.
 import server/scenarios
 import ./outcomes { expect_mistake, expect_sheet }
-import ./tackles { chain, luff }
+import ./tackles { Tackle, chain, luff }
+
+test "a file may have a byte order mark, capitals, and a name in any script" with scenarios {
+  oak = "אלון"
+  tackle = Tackle {
+    rig: "\u{feff}ROPE line: Log > {oak} > HORSE\nanchor {oak}",
+    starts: "at horse: -2.5\nat {oak}: 9",
+    balance: """
+      Pulley rigging
+      Advantage 1 : 1
+      For each meter the log moves, the horse walks 1 m the opposite way.
+
+      Tension in each rope
+        line: 1 P
+
+      Load on each anchor
+        {oak}\u{200e}: 2 P
+      """,
+    lengths: "line: 20.5 m",
+  }
+
+  expect_sheet(
+    tackle.file(""),
+    tackle.sheet("""
+      log: 9.0 m ahead
+      horse: 9.0 m back
+      The pull ends when log meets {oak}.
+      """),
+  )
+}
 
 test "a missing start is a mistake" with scenarios {
   expect_mistake("{luff.rig}\nat big oak: 20\nat horse: 6", "there's no 'at' line for 'runner'")

@@ -74,6 +74,40 @@ pub const luff = Tackle {
     """,
 }
 
+pub const rigged_backward = Tackle {
+  rig: """
+    title Rigged backward
+    anchor stump: behind
+    block runner
+    rope fall: log > runner > stump
+    rope trace: runner > horse
+    """,
+  starts: """
+    at stump: -1
+    at runner: 1
+    at horse: 2
+    """,
+  balance: """
+    Rigged backward
+    Advantage 1 : 2
+    For each meter the log moves, the horse walks 1/2 m the same way.
+
+    Tension in each rope
+      fall: 1/2 P
+      trace: 1 P
+
+    Load on each anchor
+      stump: 1/2 P
+
+    Balance at each moving block
+      runner: 2 × 1/2 P (fall) behind = 1 P (trace) ahead
+    """,
+  lengths: """
+    fall: 3.0 m
+    trace: 1.0 m
+    """,
+}
+
 pub const spanish_burton = Tackle {
   rig: """
     title Spanish burton
