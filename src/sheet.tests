@@ -7,99 +7,37 @@ import ./rig_file
 import ./samples { random_balanced, random_compound, random_with_distances, solved }
 import ./solver
 import ./summary { summarize }
-
-data Area { left: Int, top: Int, right: Int, bottom: Int }
-data Level { y: Int, from_x: Int, to_x: Int }  // A strand, in the order that its rope runs.
-data Label { area: Area, text: Text }
-
-fn Area.meets(self, other: Area) -> Bool {
-  @left < other.right and other.left < @right and @top < other.bottom and other.top < @bottom
+import ./svg_reader {
+  Area, RopePath, Turn, attribute, bar_areas, between, facing, labels, number, of_class, rope_path,
+  texts, translation, wheel_areas,
 }
 
-fn Level.area(self) -> Area {
-  Area { left: min(@from_x, @to_x), top: @y - 2, right: max(@from_x, @to_x), bottom: @y + 2 }
-}
-
-fn between(text: Str, before: Str, after: Str) -> Str {
-  (text.cut_text(before).1 else panic("no {before} in {text}")).cut_text(after).0
-}
-
-fn number(text: Str) -> Int { text.to_int() else panic("{text} isn't a number") }
-
-fn attribute(element: Str, name: Str) -> Int { number(between(element, " {name}=\"", "\"")) }
-
-fn translation(element: Str) -> (Int, Int) {
-  (x, some(y)) = between(element, "translate(", ")").cut(' ') else panic("no place")
-  (number(x), number(y))
-}
-
-// Returns the source that follows each use of a class.
-fn of_class(svg: Str, class: Str) -> List<Str> {
-  copy svg.split_text("class=\"{class}\"").list()[1..]
-}
-
-fn rect_area(element: Str) -> Area {
-  (left, top) = (attribute(element, "x"), attribute(element, "y"))
-  Area {
-    left,
-    top,
-    right: left + attribute(element, "width"),
-    bottom: top + attribute(element, "height"),
-  }
-}
-
-fn wheel_area(element: Str) -> Area {
-  (x, y, r) = (attribute(element, "cx"), attribute(element, "cy"), attribute(element, "r"))
-  Area { left: x - r, top: y - r, right: x + r, bottom: y + r }
-}
-
-fn labels(svg: Str, class: Str) -> List<Label> {
-  of_class(svg, class).map(element => Label {
-    area: rect_area(element),
-    text: between(between(element, "<text", "</text>"), ">", "<"),
-  })
-}
-
-// Follows a rope's path, and expects each half turn to carry on smoothly round a wheel.
-fn follow_rope(element: Str, wheels: [Area]) -> List<Level> {
-  words = between(element, " d=\"", "\"").words().list()
-  var x = number(words[1]), y = number(words[2]), levels = List<Level>()
-  for at, word in words {
-    if word == "H" {
-      levels.push(Level { y, from_x: x, to_x: number(words[at + 1]) })
-      x = number(words[at + 1])
-    } else if word == "A" {
-      last = levels[levels.size - 1]
-      next_y = number(words[at + 7])
-      is_clockwise = (last.to_x > last.from_x) == (next_y > y)
-      expect (words[at + 5] == "1") == is_clockwise
-      expect number(words[at + 6]) == x and (next_y - y).abs() == 2 * number(words[at + 1])
-      expect wheels.any(
-        wheel => wheel.left + wheel.right == 2 * x and wheel.top + wheel.bottom == y + next_y
-      )
-      y = next_y
-    }
-  }
-
-  levels
+// Expects each half turn to carry on smoothly round a wheel.
+fn expect_round_wheel(turn: Turn, wheels: [Area]) {
+  (x, y) = (turn.after.to_x, turn.after.y)
+  expect turn.is_clockwise == ((x > turn.after.from_x) == (turn.to_y > y))
+  expect turn.to_x == x and (turn.to_y - y).abs() == 2 * turn.radius
+  expect wheels.any(
+    wheel => wheel.left + wheel.right == 2 * x and wheel.top + wheel.bottom == y + turn.to_y
+  )
 }
 
 fn expect_true_picture(balanced: Balanced, svg: Str) {
   rig = balanced.proposal.rig
-  wheels = of_class(svg, "wheel").map(element => wheel_area(element))
-  bars = of_class(svg, "bar").map(element => rect_area(element))
+  (wheels, bars) = (wheel_areas(svg), bar_areas(svg))
   strand_labels = labels(svg, "strand")
   expect wheels.size == rig.ropes.sum(rope => rope.route.size - 2)
   expect strand_labels.size == rig.ropes.sum(rope => rope.route.size - 1)
 
   var strands = List<Area>()
   for index, rope in rig.ropes {
-    levels = follow_rope(of_class(svg, "rope")[index], wheels)
+    RopePath { levels, turns } = rope_path(svg, index)
+    for turn in turns { expect_round_wheel(turn, wheels) }
     expect levels.size == rope.route.size - 1
     for at, level in levels {
       (from, to) = (rope.route[at], rope.route[at + 1])
       heading = (balanced.proposal.places[to] - balanced.proposal.places[from]).sign()
-      expect (level.to_x - level.from_x).sign() == heading
+      expect level.heading() == heading
       for (body, x) in [(from, level.from_x - heading * 25), (to, level.to_x + heading * 25)] {
         expect bars[body].meets(Area {
           left: x - 25,
@@ -135,7 +73,7 @@ fn figure_areas(balanced: Balanced, svg: Str) -> List<Area> {
       and captions[1].ends_with(" {balanced.load(index)} P")
 
     (x, y) = translation(element)
-    far_x = x + number(between(element, "scale(", " ")) * figure.width()
+    far_x = x + facing(element) * figure.width()
     areas.push(Area { left: min(x, far_x), top: y - 45, right: max(x, far_x), bottom: y + 45 })
   }
 
@@ -144,10 +82,6 @@ fn figure_areas(balanced: Balanced, svg: Str) -> List<Area> {
 
 fn expect_apart(areas: [Area]) {
   for at, area in areas { expect areas[..at].filter(other => other.meets(area)) == [] }
-}
-
-fn texts(svg: Str) -> List<Text> {
-  svg.split_text("<text").list()[1..].map(element => "{between(element, ">", "<")}")
 }
 
 fn line_number(lines: [Text], line: Str) -> Size {
@@ -177,14 +111,12 @@ fn add_up(sum: Str) -> (Int, Int) {
 // Writes the sum of the strands that the picture shows leaving `block` toward `side`, with the
 // tensions on their labels.
 fn drawn_pulls(balanced: Balanced, svg: Str, block: Size, side: Side) -> Text {
-  wheels = of_class(svg, "wheel").map(element => wheel_area(element))
   var terms = List<Text>()
   for index, rope in balanced.proposal.rig.ropes {
     var count = 0
-    for at, level in follow_rope(of_class(svg, "rope")[index], wheels) {
-      heading = (level.to_x - level.from_x).sign()
-      if rope.route[at] == block and heading == side.sign() { count += 1 }
-      if rope.route[at + 1] == block and heading == -side.sign() { count += 1 }
+    for at, level in rope_path(svg, index).levels {
+      if rope.route[at] == block and level.heading() == side.sign() { count += 1 }
+      if rope.route[at + 1] == block and level.heading() == -side.sign() { count += 1 }
     }
 
     if count == 0 { continue }
@@ -254,11 +186,9 @@ fn expect_true_walk(motion: Motion, svg: Str) {
 
 // The horse faces the way that it walks, which is away from the rope that's drawn to it.
 fn expect_horse_faces(heading: Int, horse_rope: Size, svg: Str) {
-  expect number(between(of_class(svg, "figure")[horse], "scale(", " ")) == heading
-
-  wheels = of_class(svg, "wheel").map(element => wheel_area(element))
-  trace = follow_rope(of_class(svg, "rope")[horse_rope], wheels).last() else panic("no strand")
-  expect (trace.to_x - trace.from_x).sign() == heading
+  expect facing(of_class(svg, "figure")[horse]) == heading
+  trace = rope_path(svg, horse_rope).levels.last() else panic("no strand")
+  expect trace.heading() == heading
 }
 
 fn expect_true_sheet(balanced: Balanced, svg: Str) {
@@ -312,15 +242,15 @@ fn expect_true_pull(balanced: Balanced, pull: Pull?, svg: Str) {
 fn expect_in_order(balanced: Balanced, svg: Str) {
   rig = balanced.proposal.rig
   distances = rig.distances else panic("it has distances")
-  var parts = of_class(svg, "bar").map(bar => List<Area>.filled(1, rect_area(bar)))
+  var parts = bar_areas(svg).map(bar => List<Area>.filled(1, bar))
   var tags = labels(svg, "block"), figures = figure_areas(balanced, svg)
   for index, body in rig.bodies {
     parts[index].push(if body.kind == :block { tags.remove(0).area } else { figures.remove(0) })
   }
 
-  wheels = of_class(svg, "wheel")
+  wheels = wheel_areas(svg)
   for at, body in rig.ropes.flat_map(rope => rope.route[1..rope.route.size - 1]) {
-    parts[body].push(wheel_area(wheels[at]))
+    parts[body].push(wheels[at])
   }
 
   for back, start in distances.starts {
