@@ -3,6 +3,7 @@ import cli
 import io
 import system
 import ./arrange
+import ./out_file
 import ./pull { Pull }
 import ./refusal
 import ./rig_file
@@ -19,37 +20,13 @@ data Options {
 
 Options is cli.Cli { file as "FILE", out as "-o --out" }
 
-type OutputIsRig {}
-
-// Pipes and devices aren't read, since that could wait forever, or take someone else's input.
-fn holds_rig(path: Path) -> Bool {
-  stat = io.stat(path) else return false
-  if stat.kind != :file or stat.size == 0 { return false }
-
-  // The file may be too large for memory, and its first bytes usually show that it's no rig.
-  file = io.open(path)
-  if file.read_exact(0, 4096) is some(head) and not rig_file.may_begin_rig(head) { return false }
-  rig_file.is_rig(file.read_all())
-}
-
-fn refuse_if_rig(output: Path?) {
-  if output is some(path) and holds_rig(path) { fail OutputIsRig {} }
-}
-
-// Whatever is printed or saved, as a picture or as text, has the notice.
+// The only way out for a sheet, so every one has the notice, and none is saved over a rig.
 fn write_sheet(output: Path?, text: Str) {
   proved require text.contains("This sheet assumes parallel ropes and no friction.")
   proved require text.contains("It gives no safe working load.")
+  claim never uses files except [files.read, out_file.save_or_print]
 
-  // A file is only replaced once it has been looked at, and found not to be a rig.
-  claim before io.save_or_print(out, _) {
-    if out is some(path) { last holds_rig(path) returned false }
-  }
-
-  claim never uses files except [files.read, io.save_or_print]
-
-  refuse_if_rig(output)
-  io.save_or_print(output, add => add(text))
+  out_file.save_or_print(output, text)
 }
 
 claim never uses files except [files.read, write_sheet]
@@ -60,7 +37,7 @@ fn run(options: Options) {
   output = options.out?.path()
 
   // This comes ahead of any refusal of the rig. Solving can take a while, so saving asks again.
-  refuse_if_rig(output)
+  out_file.refuse_if_rig(output)
 
   balanced = solver.solve(rig)
   one_pull = Pull.of(balanced)
@@ -86,7 +63,7 @@ fn main() -> u8 {
         place = if mistake.line is some(line) { "line {line}: " } else { "" }
         report_error(2, "{place}{mistake.message}")
       }
-      OutputIsRig(_) => report_error(2, "--out would overwrite a rig")
+      out_file.OutputIsRig(_) => report_error(2, "--out would overwrite a rig")
       io.Error(error) => report_error(3, "{error}")
     }
   }

@@ -113,6 +113,15 @@ test "--out leaves a file that it can't read, since that may be a rig" with scen
   })
 }
 
+test "--out replaces an empty file, even one that it can't read" with scenarios {
+  with_tool(() => {
+    write_file("out.svg", "")
+    main_host().run_function(() => file_details.chmod("out.svg", 0o200))
+    expect run_command("in.rig -o out.svg") == CommandResult {}
+    expect read_file("out.svg") == run_command("in.rig").stdout
+  })
+}
+
 test "--out replaces any other file, such as a sheet or a rig with a mistake" with scenarios {
   with_tool(() => {
     earlier = run_command(each("", "--text"), input: "rope chain: log > horse").stdout

@@ -129,6 +129,18 @@ fn Listing.add_overrun(edit self, text: Str, line: Int) {
   @overrun = ListedOverrun { line, distance }
 }
 
+type Keyword = title | anchor | block | rope | at | haul | overrun
+
+// Returns false only if `add_line` refuses every line that begins like this. `--out` goes by that,
+// and replaces the file, so a new kind of line has to be allowed here too, or a rig could be lost.
+pub fn may_begin_line(text: Str) -> Bool {
+  first = unicode.trim(text).get(0) else return true
+  first == '#' or first.is_letter()
+}
+
+// `may_begin_line` relies on this.
+claim every keyword: Keyword { keyword.name.get(0) is some(first) and first.is_letter() }
+
 fn Listing.add_line(edit self, raw: Str, line: Int) {
   claim if succeeds and lists_log_and_horse(old @bodies) { lists_log_and_horse(@bodies) }
 
@@ -142,24 +154,25 @@ fn Listing.add_line(edit self, raw: Str, line: Int) {
     fail Mistake { line, message: "the line has a control character in it" }
   }
 
-  (keyword, after) = text.cut(' ')
+  (word, after) = text.cut(' ')
+  keyword = Keyword.from_name(word.lower_ascii()) else fail Mistake {
+    line,
+    message: "a line begins with title, anchor, block, rope, at, haul or overrun, not '{word}'",
+  }
+
   rest = after else ""
-  match keyword.lower_ascii() {
-    "title" => {
+  match keyword {
+    :title => {
       if @title is not none { fail Mistake { line, message: "there's already a title" } }
       if rest.is_empty() { fail Mistake { line, message: "the title is missing" } }
       @title = rest
     }
-    "anchor" => @add_anchor(rest, line)
-    "block" => @add_body(read_name(rest, line), :block, line)
-    "rope" => @add_rope(rest, line)
-    "at" => @add_start(rest, line)
-    "haul" => @add_haul(rest, line)
-    "overrun" => @add_overrun(rest, line)
-    else => fail Mistake {
-      line,
-      message: "a line begins with title, anchor, block, rope, at, haul or overrun, not '{keyword}'",
-    }
+    :anchor => @add_anchor(rest, line)
+    :block => @add_body(read_name(rest, line), :block, line)
+    :rope => @add_rope(rest, line)
+    :at => @add_start(rest, line)
+    :haul => @add_haul(rest, line)
+    :overrun => @add_overrun(rest, line)
   }
 }
 
@@ -256,7 +269,7 @@ fn Listing.finish(self) -> Rig {
   Rig { title: @title else default_title, bodies: @bodies, ropes, distances: @distances() }
 }
 
-fn lines_in(bytes: [u8]) -> List<Str> {
+pub fn lines_in(bytes: [u8]) -> List<Str> {
   text = bytes.utf8() else fail Mistake { line: none, message: "the file isn't UTF-8 text" }
   text.trim_prefix("\u{feff}").lines()
 }
@@ -276,17 +289,5 @@ pub fn parse(bytes: [u8]) -> Rig {
   Listing.of(lines_in(bytes)).finish()
 }
 
-// Whether the file has no mistake in it. Its rig needn't balance.
-pub fn is_rig(bytes: [u8]) -> Bool {
-  _ = parse(bytes) catch Mistake(_) { return false }
-  true
-}
-
-// Returns false only if a file that begins with these bytes has a mistake, however it goes on.
-pub fn may_begin_rig(head: [u8]) -> Bool {
-  var lines = lines_in(head.trim_partial_char()) catch Mistake(_) { return false }
-  cut_short = lines.pop() else return true
-  _ = Listing.of(lines) catch Mistake(_) { return false }
-  first = unicode.trim(cut_short).get(0) else return true
-  first == '#' or first.is_letter()
-}
+// Fails if one of a file's first lines has a mistake that no later line could mend.
+pub fn check_lines(lines: [Str]) { _ = Listing.of(lines) }
