@@ -1,10 +1,10 @@
-// A rig laid out on a grid, with the log on the left and the anchors ahead on the right, or in the
-// order of its distances if it has any.
+// A rig laid out on a grid. lineup.stet has the rule for its order from left to right.
 //
 // Each body is an upright bar in a column of its own, and each strand lies along a row. A wheel is
 // two rows across, so a rope steps two rows up or down at each one. Ropes therefore stay parallel
 // and never cross each other, though one may pass over a bar that it isn't fixed to.
 import ./balance { Proposal }
+import ./lineup { Lineup }
 import ./rig { Kind, Rig, Side, horse }
 
 // The row of a rope's first strand, and whether it goes on down the sheet (1) or up it (-1).
@@ -34,6 +34,8 @@ pub data Bar {
 // `fittings` has a list for each rope, in the order of its route, and `bars` one for each body.
 pub data Grid {
   order: List<Size>,
+  // Whether even bodies that share no row have to keep their order.
+  is_order_strict: Bool,
   strands: List<Strand>,
   fittings: List<List<Fitting>>,
   bars: List<Bar>,
@@ -62,12 +64,10 @@ pub fn Grid.rows(self) -> Rows {
   rows
 }
 
-// Orders each zone's bodies as the solver did, and stacks the ropes one below another, which always
-// fits.
+// Stacks the ropes one below another, which always fits.
 pub fn Plan.stacked(proposal: Proposal) -> Plan {
   rig = proposal.rig
-  var order = List.filled_by(rig.bodies.size, body => Size(body))
-  order.sort_by(body => (zone_of(rig, body) else 1, proposal.places[body]))
+  order = Lineup.of(rig).first_order(proposal.places)
 
   // Ropes that share a block end up near each other, which keeps the bars short.
   var ropes = List.filled_by(rig.ropes.size, rope => rope)
@@ -83,27 +83,6 @@ pub fn Plan.stacked(proposal: Proposal) -> Plan {
   }
 
   Plan { order, lanes }
-}
-
-// The bodies of each zone come before those of the next. The horse may stand in any of them.
-table zone(kind: Kind) -> Int? {
-  :log or :anchor(:behind) => 0
-  :block                   => 1
-  :anchor(:ahead)          => 2
-  :horse                   => none
-}
-
-// In a rig with distances, each distance is a zone.
-fn zone_of(rig: Rig, body: Size) -> Int? {
-  if rig.distances is some(distances) {
-    distances.starts[body]
-  } else {
-    zone(rig.bodies[body].kind)
-  }
-}
-
-fn keeps_zones(rig: Rig, order: [Size]) -> Bool {
-  order.filter_map(body => zone_of(rig, body)).is_sorted()
 }
 
 fn half_column(column: Int, side: Side) -> Int {
@@ -170,10 +149,12 @@ fn Bar.new(kind: Kind, rows: Rows, passing_rows: [Int]) -> Bar {
   Bar { rows, tag_row, footprint, crossings: passing_rows.count(row => footprint.has(row)) }
 }
 
-// Returns none if the plan turns a strand round, or puts two things in one place.
+// Returns none if the plan breaks the lineup, turns a strand round, or puts two things in one
+// place.
 pub fn Grid.of(proposal: Proposal, plan: Plan) -> Grid? {
   rig = proposal.rig
-  if not keeps_zones(rig, plan.order) { return none }
+  lineup = Lineup.of(rig)
+  if not lineup.allows(plan.order) { return none }
   var columns = List.filled(rig.bodies.size, 0)
   for column, body in plan.order { columns[body] = column }
 
@@ -208,7 +189,13 @@ pub fn Grid.of(proposal: Proposal, plan: Plan) -> Grid? {
   }
 
   if has_clash(columns, strands, fittings) { return none }
-  Grid { order: plan.order, strands, fittings, bars: bars_of(rig, columns, strands) }
+  Grid {
+    order: plan.order,
+    is_order_strict: lineup.is_strict(),
+    strands,
+    fittings,
+    bars: bars_of(rig, columns, strands),
+  }
 }
 
 fn bars_of(rig: Rig, columns: [Int], strands: [Strand]) -> List<Bar> {

@@ -211,10 +211,8 @@ pub fn draw_rig(balanced: Balanced, take grid: Grid, min_width: Int) -> Picture 
   rope_labels = List.filled_by(grid.fittings.size, rope => rope_label(balanced, rope))
   label_widths = grid.strands.map(strand => label_width(rope_labels[strand.rope]))
   figures = List.filled_by(grid.bars.size, body => Figure.of(balanced, body))
-  rig = balanced.proposal.rig
-  extents = extents_of(rig, grid, figures)
-  spacing =
-    space_out(grid, extents, label_widths, min_width, is_single_file: rig.distances is not none)
+  extents = extents_of(balanced.proposal.rig, grid, figures)
+  spacing = space_out(grid, extents, label_widths, min_width)
   rows = grid.rows()
   scene = Scene { balanced, grid, figures, rope_labels, spacing, top_row: rows.top }
   Picture { svg: scene.draw(), width: scene.spacing.width, height: rows.height() * row_height }

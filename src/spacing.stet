@@ -1,5 +1,5 @@
 // Turns a grid's columns into pixels. Two bodies only have to keep their order if they share a row,
-// so the others may stand one above another, unless the picture has to show their distances' order.
+// so the others may stand one above another, unless the grid's order is strict.
 import ./grid { Grid }
 import ./rig { Side }
 
@@ -59,15 +59,8 @@ fn roomiest_x(bodies: [Size], xs: [Int], extents: [Extent]) -> Int {
   (from + to) / 2
 }
 
-// Spreads the bodies over at least `min_width`, with room on each strand for its label. In
-// single file, each body stands wholly to the right of the one before it.
-pub fn space_out(
-  grid: Grid,
-  extents: [Extent],
-  label_widths: [Int],
-  min_width: Int,
-  is_single_file: Bool = false,
-) -> Spacing {
+// Spreads the bodies over at least `min_width`, with room on each strand for its label.
+pub fn space_out(grid: Grid, extents: [Extent], label_widths: [Int], min_width: Int) -> Spacing {
   var label_room = Map<(Int, Size), Int>()
   for index, strand in grid.strands {
     label_room[(strand.row, strand.back)] = label_widths[index] + gap
@@ -83,7 +76,7 @@ pub fn space_out(
     }
   }
 
-  if is_single_file {
+  if grid.is_order_strict {
     for at in 1..grid.order.size { neighbors.push((grid.order[at - 1], grid.order[at], gap)) }
   }
 
